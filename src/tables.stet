@@ -1,5 +1,6 @@
 // A table in memory. Each column keeps its different values once, in order, and a small number for
 // each row. Scans compare those numbers, and references merge the value lists.
+import bytes { Bytes }
 
 // The code of a cell that has no value, which is SQL's NULL.
 pub const missing: u32 = 0
@@ -9,6 +10,8 @@ pub const max_rows = 0xffff_fffe
 
 // `codes` has an entry for each row, which is `missing`, or else a position in `values` plus one.
 pub data Column { name: Text, values: List<Text>, codes: List<u32> }
+
+pub Column is Bytes { is_saved = true }
 
 pub data Table { row_count: Size, columns: List<Column> }
   where row_count <= max_rows, every column in columns { column.codes.size == row_count }
