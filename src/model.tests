@@ -2,6 +2,8 @@
 // shortcuts.
 import ./tables { Table }
 
+pub type Percent = Int where 0 <= it <= 10
+
 pub fn cells(table: Table, columns: [Int], row: Int) -> List<Text?> {
   columns.map(column => table.columns[column].cell(row).map(value => Text(value)))
 }
@@ -50,4 +52,31 @@ pub fn findings(table: Table, max_columns: Int, percent: Int) -> Set<Found> {
   }
 
   found
+}
+
+// Every reference that a profile should find from one table to another: its column, its target's
+// column and its number of offending rows.
+pub fn references(
+  from: Table,
+  to: Table,
+  is_same_table: Bool,
+  percent: Int,
+) -> List<(Int, Int, Int)> {
+  var found = List<(Int, Int, Int)>()
+  for column in 0..from.columns.size {
+    for target in 0..to.columns.size {
+      (values, targets) = (present_cells(from, column), present_cells(to, target))
+      if values.is_empty() or targets.is_empty() or is_same_table and column == target { continue }
+      different = Set.of(targets)
+      if 100 * (targets.size - different.size) > percent * targets.size { continue }
+      offenders = values.count(value => not different.has(value))
+      if 100 * offenders <= percent * values.size { found.push((column, target, offenders)) }
+    }
+  }
+
+  found
+}
+
+fn present_cells(table: Table, column: Int) -> List<Text> {
+  List.filled_by(table.row_count, row => cells(table, [column], row)[0]).filter_map(cell => cell)
 }

@@ -1,8 +1,7 @@
-import ./model { Found }
+import ./model { Found, Percent }
 import ./samples { RowCount, random_table, table_of }
 import ./tolerance { Tolerance }
 
-type Percent = Int where 0 <= it <= 10
 type MaxColumns = Int where 1 <= it <= 6
 
 data Outcome { found: List<Found>, step_count: Int, tried_count: Int }

@@ -63,6 +63,8 @@ pub fn open(path: Path) -> TableFile {
 
 pub fn TableFile.row_count(self) -> Size { @header.row_count }
 
+pub fn TableFile.summary(self, column: Int) -> ColumnSummary { @header.blocks[column].column }
+
 pub fn TableFile.summaries(self) -> List<ColumnSummary> {
   @header.blocks.map(block => block.column)
 }
