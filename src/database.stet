@@ -1,6 +1,8 @@
-// A database is a folder, with a file for each table in tables/. Runs that only read the tables
-// share a lock on it, so that they see the same tables from start to end.
+// A database is a folder, with a file for each table in tables/, and one for what's known about it
+// in findings/. Runs that only read the tables share a lock on the folder, so that they see the
+// same tables from start to end. A file is only ever replaced whole.
 import io
+import ./progress { Fingerprints, Progress, Saved }
 import ./table_file { TableFile }
 import ./tables { Table }
 
@@ -34,8 +36,12 @@ pub fn save_table(folder: Path, name: TableName, table: Table) {
 
 pub fn drop_table(folder: Path, name: TableName) {
   database = open(folder, is_shared: false)
-  if not io.exists(database.table_path(name)) { fail NotFound.table(name) }
+  was_there = io.exists(database.table_path(name))
   io.remove(database.table_path(name))
+
+  // Even if the table was gone, a drop that was killed may have left its findings.
+  io.remove(database.findings_path(name))
+  if not was_there { fail NotFound.table(name) }
 }
 
 // In order.
@@ -49,4 +55,26 @@ pub fn Database.open_table(self, name: TableName) -> TableFile {
   }
 }
 
+pub fn Database.fingerprints(self) -> Fingerprints {
+  Map.of(@table_names(), name => (Text(name), @open_table(name).fingerprint))
+}
+
+// Profiles take turns, so that one can't save over the other's progress. A report needs no turn.
+pub fn Database.lock_findings(self) -> io.Lock {
+  io.make_folders("{@folder}/findings")
+  io.lock("{@folder}/findings/")
+}
+
+pub fn Database.load_findings(self, name: TableName, tables: Fingerprints) -> Saved {
+  claim if succeeds and result is :current(found) { progress.is_current(found, name, tables) }
+
+  saved = io.read(@findings_path(name)) catch io.Error { reason: :missing, .. } { return :nothing }
+  progress.decode(saved, name, tables)
+}
+
+pub fn Database.save_findings(self, name: TableName, findings: Progress) {
+  io.save(@findings_path(name), findings.encode())
+}
+
+fn Database.findings_path(self, name: TableName) -> Path { "{@folder}/findings/{name}" }
 fn Database.table_path(self, name: TableName) -> Path { "{@folder}/tables/{name}" }

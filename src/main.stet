@@ -7,8 +7,11 @@ import system
 import ./database { TableName }
 import ./display
 import ./dumps
+import ./profiler
+import ./progress { MaxColumns, Settings }
 import ./table_file
 import ./tables { Table }
+import ./tolerance { Tolerance }
 
 // Finds the keys, dependent columns and references in an undocumented database.
 type Command =
@@ -17,6 +20,7 @@ type Command =
   | export(db: cli.File, table: TableName)  // print a table as CSV
   | drop(db: cli.File, table: TableName)    // remove a table
   | tables(db: cli.File)                    // list the tables and their columns
+  | profile(db: cli.File, ProfileOptions)   // search for rules, from where the last run stopped
 
 data ImportOptions {
   separator: Separator = :comma,  // what's between the cells
@@ -29,7 +33,14 @@ table Separator | byte: csv.Separator {
   pipe          | '|'
 }
 
+data ProfileOptions {
+  max_columns: MaxColumns = 3,  // the most columns in a key, or on the left of a dependency
+  tolerance: Tolerance = 1,     // the percentage of rows that may break a near miss
+  save_every: Duration = 1s,    // how often to save the progress
+}
+
 Command is cli.Cli
+ProfileOptions is cli.Cli { tolerance as "--tolerance PERCENT" }
 ImportOptions is cli.Cli { separator as "--separator" }
 
 fn read_dump(file: cli.File?, separator: Separator) -> Table {
@@ -77,6 +88,10 @@ fn run(command: Command) -> u8 {
     :export(db, name) => export_table(db.path(), name)
     :drop(db, name) => database.drop_table(db.path(), name)
     :tables(db) => list_tables(db.path())
+    :profile(db, options) => {
+      settings = Settings { max_columns: options.max_columns, tolerance: options.tolerance }
+      profiler.profile(db.path(), settings, options.save_every)
+    }
   }
 
   0

@@ -23,6 +23,11 @@ fn failure(message: Str) -> CommandResult {
   CommandResult { exit_code: 1, stderr: "keyscan: {message}\n" }
 }
 
+// A profile's line about a table that's too small for samples.
+fn work(name: Str, scanned: Int, searched: Str) -> Text {
+  "{name}: 0 rules disproved by a sample, {scanned} scanned, {searched} searched for references\n"
+}
+
 test "tables are imported, listed, exported, replaced and dropped" with scenarios {
   with_people(() => {
     expect output_of("export db people") == people
@@ -70,11 +75,46 @@ test "whatever fails, a table is the old one or the new one" with scenarios {
   with_people(() => check_all_or_nothing(command, reads: ["tables db", "export db people"]))
 }
 
+test "a profile only does the work that hasn't been saved" with scenarios {
+  with_people(() => {
+    expect output_of("profile db --max-columns 1") == work("people", 7, "1 table")
+    expect output_of("profile db --max-columns 1") == work("people", 0, "0 tables")
+    expect output_of("profile db --max-columns 2") == work("people", 0, "0 tables")
+
+    // The same rows aren't a change, and a new table only has to be compared with.
+    _ = output_of("import db people people.csv")
+    _ = output_of("import db other other.csv")
+    expect output_of("profile db") == work("other", 4, "2 tables") + work("people", 0, "1 table")
+  })
+}
+
+test "a profile says why it discards saved findings" with scenarios {
+  with_people(() => {
+    discarded = "people: discarded the saved findings, because"
+    _ = output_of("profile db --tolerance 0.5")
+    expect output_of("profile db")
+      == "{discarded} they were for another tolerance\n" + work("people", 7, "1 table")
+
+    scenarios.write_file("db/findings/people", "")
+    expect output_of("profile db") == "{discarded} they're damaged\n" + work("people", 7, "1 table")
+
+    _ = output_of("import db people other.csv")
+    expect output_of("profile db")
+      == "{discarded} the table has changed\n" + work("people", 4, "1 table")
+  })
+}
+
+test "settings that make no sense are refused" with scenarios {
+  option = each("--max-columns 0", "--tolerance 50", "--tolerance=-1", "--tolerance 0.001")
+  with_people(() => expect run_command("profile db {option}").exit_code == 2)
+}
+
 table Concurrent | arguments: Str {
   replace        | "import db people other.csv"
   add            | "import db other other.csv"
   drop           | "drop db people"
   list           | "tables db"
+  profile        | "profile db --save-every 0s"
 }
 
 test "two commands at once act as if one ran after the other" (

@@ -1,0 +1,108 @@
+// Profiles each table in turn, from where the last run stopped, and saves its progress as it goes.
+import ./database { Database, TableName }
+import ./progress { Fingerprints, Links, Progress, Settings }
+import ./references { Source, Target }
+import ./scanner { Scanner, Work }
+import ./search { Knowledge }
+import ./tables { Table }
+
+type Profiler {
+  db: Database,
+  tables: Fingerprints,
+  settings: Settings,
+  save_every: Duration,
+  saved_at: MonotonicTime,
+  // Each table's targets are read when they're first needed, and kept for the other tables.
+  targets: Map<Text, List<Target>> = Map(),
+}
+
+pub fn profile(folder: Path, settings: Settings, save_every: Duration) {
+  db = database.open_to_read(folder)
+  _turn = db.lock_findings()
+  tables = db.fingerprints()
+  var profiler = Profiler { db, tables, settings, save_every, saved_at: Clock.monotonic() }
+  for name in tables.keys() { profiler.profile_table(TableName(name)) }
+}
+
+fn Profiler.profile_table(edit self, name: TableName) {
+  table = @db.open_table(name).read_table()
+  var progress = @resume(name)
+  work = @search_rules(name, table, edit progress)
+  searched = @search_references(name, table, edit progress)
+  @save(name, progress)
+
+  Console.print(
+    "{name}: {work.disproved_by_sample.with_noun("rule")} disproved by a sample, "
+      + "{work.scanned.with_commas()} scanned, {searched.with_noun("table")} searched for references"
+  )
+}
+
+fn Profiler.resume(self, name: TableName) -> Progress {
+  claim if succeeds { progress.is_current(result, name, @tables) }
+
+  fresh = Progress { fingerprint: @tables[name], settings: @settings }
+  reason = match @db.load_findings(name, @tables) {
+    :nothing => return fresh
+    // The search goes by size, so a new limit on the columns only changes where it stops.
+    :current(saved) if saved.settings.tolerance == @settings.tolerance => {
+      return Progress { ..saved, settings: @settings }
+    }
+    :current(_) => "they were for another tolerance"
+    :outdated => "the table has changed"
+    :damaged => "they're damaged"
+  }
+
+  Console.print("{name}: discarded the saved findings, because {reason}")
+  fresh
+}
+
+fn Profiler.search_rules(
+  edit self,
+  name: TableName,
+  table: Table,
+  edit progress: Progress,
+) -> Work {
+  if progress.is_search_finished(table.columns.size) { return Work {} }
+
+  var knowledge = Knowledge(progress.search.findings), scanner = Scanner(table, @settings.tolerance)
+  while not progress.is_search_finished(table.columns.size) {
+    progress.search.step(table, edit knowledge, edit scanner)
+    @save_if_due(name, progress)
+  }
+
+  scanner.work
+}
+
+// Returns the number of tables that it searched.
+fn Profiler.search_references(
+  edit self,
+  name: TableName,
+  table: Table,
+  edit progress: Progress,
+) -> Size {
+  unsearched = progress.unsearched_tables(@tables)
+  if unsearched.is_empty() { return 0 }
+
+  sources = table.columns.map(column => Source(column, @settings.tolerance))
+  for other in unsearched {
+    if not @targets.has(other) {
+      @targets[other] =
+        references.read_targets(@db.open_table(TableName(other)), @settings.tolerance)
+    }
+
+    found = references.find(table, sources, @targets[other], is_same_table: other == name)
+    progress.links[other] = Links { fingerprint: @tables[other], references: found }
+    @save_if_due(name, progress)
+  }
+
+  unsearched.size
+}
+
+fn Profiler.save_if_due(edit self, name: TableName, progress: Progress) {
+  if Clock.monotonic() - @saved_at >= @save_every { @save(name, progress) }
+}
+
+fn Profiler.save(edit self, name: TableName, progress: Progress) {
+  @db.save_findings(name, progress)
+  @saved_at = Clock.monotonic()
+}
