@@ -25,7 +25,9 @@ pub fn Groups.row_count(self) -> Size { @rows.size }
 // The number of rows that agree with an earlier one.
 pub fn Groups.repeat_count(self) -> Size { @rows.size - @ends.size }
 
-fn Groups.group(self, index: Int) -> [u32] {
+pub fn Groups.count(self) -> Size { @ends.size }
+
+pub fn Groups.group(self, index: Int) -> [u32] {
   start = if index == 0 { 0 } else { @ends[index - 1] }
   @rows[start..@ends[index]]
 }
@@ -64,6 +66,13 @@ pub fn Groups.split(self, column: Column, edit scratch: Scratch) -> Groups {
     }
   }
 
+  parts
+}
+
+pub fn Groups.split_by_all(self, table: Table, columns: [Int], edit scratch: Scratch) -> Groups {
+  first = columns.first() else return self
+  var parts = @split(table.columns[first], edit scratch)
+  for column in columns[1..] { parts = parts.split(table.columns[column], edit scratch) }
   parts
 }
 

@@ -2,9 +2,7 @@ import ./model
 import ./samples { RowCount, random_table }
 
 fn groups_of(table: Table, columns: [Int], edit scratch: Scratch) -> Groups {
-  var groups = Groups.of_all(table.row_count)
-  for column in columns { groups = groups.split(table.columns[column], edit scratch) }
-  groups
+  Groups.of_all(table.row_count).split_by_all(table, columns, edit scratch)
 }
 
 test "groups count the rows that break a rule" (seed: Int, row_count: RowCount) {

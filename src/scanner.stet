@@ -56,7 +56,7 @@ pub fn Scanner.scan(
   }
 
   if start.sample is some(sample) {
-    groups = split(sample, table, rest, edit @scratch)
+    groups = sample.split_by_all(table, rest, edit @scratch)
     before = candidates.size
     candidates.retain(each => try_on(groups, table, each, limits, edit @scratch) is not none)
     @work.disproved_by_sample += before - candidates.size
@@ -65,7 +65,7 @@ pub fn Scanner.scan(
   if candidates.is_empty() { return [] }
 
   @work.scanned += candidates.size
-  groups = split(start.whole, table, rest, edit @scratch)
+  groups = start.whole.split_by_all(table, rest, edit @scratch)
 
   // A key determines every other column, which isn't worth saying.
   if groups.repeat_count() == 0 { candidates.retain(each => each.right is none) }
@@ -78,13 +78,6 @@ pub fn Scanner.scan(
 
 // The most offending rows that a near miss may have.
 data Limits { key: Size, dependency: Size }
-
-fn split(groups: Groups, table: Table, columns: [Int], edit scratch: Scratch) -> Groups {
-  first = columns.first() else return groups
-  var parts = groups.split(table.columns[first], edit scratch)
-  for column in columns[1..] { parts = parts.split(table.columns[column], edit scratch) }
-  parts
-}
 
 // Returns none if too many of the rows in `groups` break the rule.
 fn try_on(
