@@ -1,5 +1,6 @@
 // Shows names and values from the database so that they can't be mistaken for each other, or for
 // the text around them, and can't control a terminal.
+import ./tables { Column, Table }
 
 const word_bytes =
   ascii_set_where(c => c is 'a'..='z' | 'A'..='Z' | '0'..='9' | '_' | '-' | '.' | '@')
@@ -22,6 +23,22 @@ pub fn text(raw: Str) -> Text {
   }
 
   quoted + "\""
+}
+
+pub fn cell(column: Column, index: Int) -> Text {
+  value = column.cell(index).map(raw => text(raw)) else "NULL"
+  "{text(column.name)}={value}"
+}
+
+pub fn row(table: Table, index: Int) -> Text {
+  table.columns.map(column => cell(column, index)).join(", ")
+}
+
+// An indented line for each of the first `limit` rows, and one that counts the rest.
+pub fn first_few<T>(rows: [T], limit: Size, describe: fn(T) -> Text) -> List<Text> {
+  var lines = rows.first_items(limit).map(each => "  {describe(each)}")
+  if rows.size > limit { lines.push("  and {(rows.size - limit).with_commas()} more") }
+  lines
 }
 
 test text {

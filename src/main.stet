@@ -9,9 +9,12 @@ import ./display
 import ./dumps
 import ./profiler
 import ./progress { MaxColumns, Settings }
+import ./report
 import ./table_file
 import ./tables { Table }
 import ./tolerance { Tolerance }
+
+const unfinished_exit_code: u8 = 3
 
 // Finds the keys, dependent columns and references in an undocumented database.
 type Command =
@@ -21,6 +24,7 @@ type Command =
   | drop(db: cli.File, table: TableName)    // remove a table
   | tables(db: cli.File)                    // list the tables and their columns
   | profile(db: cli.File, ProfileOptions)   // search for rules, from where the last run stopped
+  | report(db: cli.File, ReportOptions)     // print the rules and near misses that have been found
 
 data ImportOptions {
   separator: Separator = :comma,  // what's between the cells
@@ -37,6 +41,11 @@ data ProfileOptions {
   max_columns: MaxColumns = 3,  // the most columns in a key, or on the left of a dependency
   tolerance: Tolerance = 1,     // the percentage of rows that may break a near miss
   save_every: Duration = 1s,    // how often to save the progress
+}
+
+data ReportOptions {
+  rows: Size = 10,  // the most offending rows to list for each near miss
+  all_rows: Bool,   // list every offending row
 }
 
 Command is cli.Cli
@@ -91,6 +100,10 @@ fn run(command: Command) -> u8 {
     :profile(db, options) => {
       settings = Settings { max_columns: options.max_columns, tolerance: options.tolerance }
       profiler.profile(db.path(), settings, options.save_every)
+    }
+    :report(db, options) => {
+      max_rows = if options.all_rows { tables.max_rows } else { options.rows }
+      if not report.print(db.path(), max_rows) { return unfinished_exit_code }
     }
   }
 
