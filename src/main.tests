@@ -153,6 +153,40 @@ test "the report has the rules that hold, and near misses with their rows" with 
   })
 }
 
+const orders = "id,customer_id,shop\n1,2,north\n2,9,north\n3,,south\n4,2,south\n5,3,north\n"
+
+test "the report has references, and drops them when their target changes" with scenarios {
+  scenarios.run(main, autostart: false, () => {
+    _ = output_of("import db customers", input: "id\n1\n2\n3\n4\n5\n5\n")
+    _ = output_of("import db orders", input: orders)
+    _ = output_of("import db stores", input: "code\nnorth\nsouth\n")
+    _ = output_of("profile db --tolerance 25 --max-columns 1")
+    expect output_of("report db").contains("""
+        Likely references
+          shop refers to stores(code)
+        Near misses
+          customer_id refers to customers(id) with its 1 repeat, except in 1 row
+            row 2 has no match for customer_id=9: id=2, customer_id=9, shop=north
+          (customer_id) is a key, except in 1 row
+            row 4 repeats row 1: id=4, customer_id=2, shop=south
+        Values that fit another column, perhaps by chance
+          id fits customers(id) with its 1 repeat
+          customer_id fits orders(id), except in 1 row
+            row 2 has no match for customer_id=9: id=2, customer_id=9, shop=north
+
+      Table stores
+      """)
+
+    _ = output_of("import db stores", input: "code\nwest\n")
+    stale = run_command("report db")
+    expect stale.exit_code == 3 and stale.stdout.contains("there may be more references")
+    expect stale.stdout.contains("customer_id refers") and not stale.stdout.contains("shop refers")
+
+    _ = output_of("drop db customers")
+    expect not run_command("report db").stdout.contains("customers")
+  })
+}
+
 test "a report shows no findings that it can't trust, and says so" with scenarios {
   with_people(() => {
     expect run_command("report db") == unfinished(3, "the table hasn't been profiled")

@@ -1,7 +1,8 @@
 // Prints the saved findings. It never searches, so it can run beside a profile, or after a kill.
-import ./database { TableName }
+import ./database { Database, TableName }
 import ./display
 import ./progress { Fingerprints, Progress }
+import ./report_references
 import ./report_rules
 import ./tables { Table }
 
@@ -21,7 +22,7 @@ pub fn print(folder: Path, max_rows: Size) -> Bool {
       :outdated => "the table has changed since it was profiled"
       :damaged => "the saved findings are damaged"
       :current(progress) => {
-        print_findings(table, progress, max_rows)
+        print_findings(db, table, progress, max_rows)
         remaining_work(table, progress, tables)
       }
     }
@@ -41,7 +42,7 @@ fn remaining_work(table: Table, progress: Progress, tables: Fingerprints) -> Lit
   none
 }
 
-fn print_findings(table: Table, progress: Progress, max_rows: Size) {
+fn print_findings(db: Database, table: Table, progress: Progress, max_rows: Size) {
   max_columns = progress.settings.max_columns
   percent = progress.settings.tolerance.text().without_trailing_zeros()
   Console.print("  Combinations of up to {max_columns.with_noun("column")}, tolerance {percent}%")
@@ -50,7 +51,17 @@ fn print_findings(table: Table, progress: Progress, max_rows: Size) {
   findings = progress.search.findings.filter(finding => finding.rule.left.size <= max_columns)
   print_section("Keys", report_rules.keys(table, findings))
   print_section("Dependent columns", report_rules.dependencies(table, findings))
-  print_section("Near misses", report_rules.near_misses(table, findings, max_rows))
+
+  references = report_references.lines(db, table, progress, max_rows)
+  print_section("Likely references", references.likely)
+  print_section(
+    "Near misses",
+    references.nearly_likely + report_rules.near_misses(table, findings, max_rows),
+  )
+  print_section(
+    "Values that fit another column, perhaps by chance",
+    references.possible + references.nearly_possible,
+  )
 }
 
 fn print_section(title: Str, lines: [Text]) {

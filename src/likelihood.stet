@@ -1,0 +1,33 @@
+// Tells a likely reference from a column that may fit another by chance. Ids are mostly counted up
+// from 1, so any small number, such as a quantity or another table's id, fits nearly all of them.
+import ./tables { Column }
+
+pub data TargetFacts { table_name: Text, column_name: Text, value_count: Size }
+
+pub fn is_likely(column: Column, target: TargetFacts) -> Bool {
+  is_named_after(column.name, target.table_name, target.column_name)
+    or not column.values.all(value => value.to_int() is not none)
+    or uses_much_of(column, target)
+}
+
+// A column without repeats is passed over, since it's probably a counter of its own.
+fn uses_much_of(column: Column, target: TargetFacts) -> Bool {
+  has_repeats = column.values.size < (column.codes.size - column.missing_count()) * 9 / 10
+  has_repeats and 2 * column.values.size >= target.value_count
+}
+
+fn is_named_after(column_name: Str, table_name: Str, target_name: Str) -> Bool {
+  (column, table, target) = (letters(column_name), letters(table_name), letters(target_name))
+  if column == target { return column != "id" }
+
+  var stems: List<Text> = [table, table.trim_suffix("s"), table.trim_suffix("es")]
+  if table.strip_suffix("ies") is some(stem) { stems.push("{stem}y") }
+  stems.any(stem => {
+    not stem.is_empty() and ["", "id", target].any(ending => column.ends_with(stem + ending))
+  })
+}
+
+// Makes customer_id, CustomerID and "Customer id" the same.
+fn letters(name: Str) -> Text {
+  name.lower_ascii().replace("_", "").replace("-", "").replace(" ", "")
+}

@@ -1,0 +1,24 @@
+import ./samples { table_of }
+
+test is_named_after {
+  "customer_id", "customers", "id"      => true
+  "BillingCustomerID", "customer", "no" => true
+  "parent category", "categories", "id" => true
+  "address_no", "addresses", "no"       => true
+  "sku", "products", "SKU"              => true
+  "id", "customers", "id"               => false
+  "customer_age", "customers", "id"     => false
+  "quantity", "s", "id"                 => false
+}
+
+fn fits(cells: [Str], value_count: Size) -> Bool {
+  target = TargetFacts { table_name: "t1", column_name: "c1", value_count }
+  is_likely(table_of(["c2"[..]] + cells).columns[0], target)
+}
+
+test "where names say nothing, the values decide" {
+  expect fits(["FR"], 200)
+  expect fits(["1", "2", "1", "2"], 4)
+  expect not fits(["1", "2", "1", "2"], 5)
+  expect not fits(["1", "2", "3", "4"], 4)
+}
