@@ -215,6 +215,80 @@ test "a table of no rows or one has no rules to show" with scenarios {
   })
 }
 
+const shops = "code,city\nnorth,Lille\nsouth,Nice\n"
+const visits = "day,shop,city\n1,north,Lille\n1,south,Nice\n2,north,Lille\n"
+
+// A change that breaks a rule or a reference which held before it.
+table Change | table_name: Str | rows: Str {
+  nothing    | "shops"         | shops
+  own_table  | "visits"        | visits + "2,north,Paris\n"
+  target     | "shops"         | "code,city\nnorth,Lille\nwest,Lille\n"
+}
+
+fn import_shops(db: Str) {
+  _ = output_of("import {db} shops", input: shops)
+  _ = output_of("import {db} visits", input: visits)
+}
+
+// The report of a profile that runs straight through, in a database of its own.
+fn report_from_scratch(change: Change) -> Text {
+  db = "fresh-{change.name}"
+  import_shops(db)
+  _ = output_of("import {db} {change.table_name}", input: change.rows)
+  _ = output_of("profile {db}")
+  output_of("report {db}")
+}
+
+// It may lack findings if it says so, but it can't have any others.
+fn expect_part_of(partial: CommandResult, whole: Str) {
+  if partial.stdout == whole {
+    expect partial.exit_code == 0
+  } else {
+    expect partial.exit_code == 3 and partial.stdout.contains("Unfinished")
+    for line in partial.stdout.lines() {
+      expect whole.lines().has(line) or line.contains("Unfinished")
+    }
+  }
+}
+
+test "whatever stops a profile, and whatever changes next, it resumes to the right report"
+    with scenarios {
+  set_time_limit(120s)
+  change = each(Change.all)
+  scenarios.run(main, autostart: false, () => {
+    expected = report_from_scratch(change)
+    import_shops("db")
+    simulate(() => { _ = run_command("profile db --save-every 0s") })
+
+    _ = output_of("import db {change.table_name}", input: change.rows)
+    expect_part_of(run_command("report db"), expected)
+    expect not output_of("profile db").contains("damaged")
+    expect output_of("report db") == expected
+  })
+}
+
+test "a report beside a profile shows its progress, and a kill doesn't lose that" with scenarios {
+  scenarios.run(main, autostart: false, () => {
+    expected = report_from_scratch(:nothing)
+    import_shops("db")
+    scenarios.set_disk_fault(:slow(1s))
+    profile = scenarios.start_command("profile db --save-every 0s")
+    expect scenarios.becomes_true(
+      10m,
+      () => scenarios.read_file_bytes("db/findings/visits") is not none,
+    )
+
+    partial = run_command("report db")
+    expect partial.stdout.contains("(code) is a key") and partial.stdout.contains("may be more")
+    expect_part_of(partial, expected)
+
+    profile.signal(:kill)
+    scenarios.set_disk_fault(:ok)
+    expect output_of("profile db").starts_with(work("shops", 0, "0 tables"))
+    expect output_of("report db") == expected
+  })
+}
+
 table Concurrent | arguments: Str {
   replace        | "import db people other.csv"
   add            | "import db other other.csv"

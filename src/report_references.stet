@@ -33,8 +33,8 @@ pub fn lines(db: Database, table: Table, progress: Progress, max_rows: Size) -> 
 
       is_likely = likelihood.is_likely(column, facts)
       target = target_text(name, file, reference.target_column)
-      statement =
-        "{display.text(column.name)} {if is_likely { "refers to" } else { "fits" }} {target}"
+      verb = if is_likely { "refers to" } else { "fits" }
+      statement = "{display.text(column.name)} {verb} {target}"
 
       if reference.offender_count > 0 {
         edit section = if is_likely { lines.nearly_likely } else { lines.nearly_possible }

@@ -6,6 +6,10 @@ type MaxColumns = Int where 1 <= it <= 6
 
 data Outcome { found: List<Found>, step_count: Int, tried_count: Int }
 
+fn listed(search: Search) -> List<Found> {
+  search.findings.map(each => (each.rule.left, each.rule.right, Int(each.offender_count)))
+}
+
 fn search_all(table: Table, max_columns: Size, percent: Percent) -> Outcome {
   var search = Search {}, knowledge = Knowledge([]), step_count = 0
   var scanner = Scanner(table, Tolerance.units(100 * percent))
@@ -14,7 +18,7 @@ fn search_all(table: Table, max_columns: Size, percent: Percent) -> Outcome {
     step_count += 1
   }
 
-  found = search.findings.map(each => (each.rule.left, each.rule.right, Int(each.offender_count)))
+  found = listed(search)
   Outcome {
     found,
     step_count,
@@ -41,6 +45,17 @@ test "the search finds just what trying everything finds" (
 test "it does so in tables that are long enough for samples and near misses" {
   set_time_limit(120s)
   expect_model_findings(random_table(each(0..30), 250), 3, 4)
+}
+
+test "a search that's resumed after every step finds the same" (seed: Int, row_count: RowCount) {
+  table = random_table(seed, row_count)
+  var search = Search {}
+  while not search.is_finished(table.columns.size, 4) {
+    var knowledge = Knowledge(search.findings), scanner = Scanner(table, 4)
+    search.step(table, edit knowledge, edit scanner)
+  }
+
+  expect listed(search) == search_all(table, 4, 4).found
 }
 
 test "keys of one and two columns, a dependency and a constant" {
