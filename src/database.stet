@@ -59,6 +59,16 @@ pub fn Database.fingerprints(self) -> Fingerprints {
   Map.of(@table_names(), name => (Text(name), @open_table(name).fingerprint))
 }
 
+// The lock doesn't stop another program, such as one that restores a backup, from replacing a
+// table. Findings about one version must never be saved or shown as another's.
+pub fn Database.open_unchanged(self, name: TableName, tables: Fingerprints) -> TableFile {
+  claim if succeeds { tables.get(name) == result.fingerprint }
+
+  file = @open_table(name)
+  if tables.get(name) != file.fingerprint { fail io.error(@table_path(name), :changed) }
+  file
+}
+
 // Profiles take turns, so that one can't save over the other's progress. A report needs no turn.
 pub fn Database.lock_findings(self) -> io.Lock {
   io.make_folders("{@folder}/findings")

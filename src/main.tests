@@ -289,6 +289,20 @@ test "a report beside a profile shows its progress, and a kill doesn't lose that
   })
 }
 
+test "a profile stops if another program replaces a table under it" with scenarios {
+  scenarios.run(main, autostart: false, () => {
+    import_shops("db")
+    scenarios.set_disk_fault(:slow(1s))
+    profile = scenarios.start_command("profile db --save-every 0s")
+    scenarios.wait_for(10m, () => scenarios.read_file_bytes("db/findings/shops") is not none)
+
+    other = scenarios.read_file_bytes("db/tables/shops") else panic("it was imported")
+    scenarios.write_file("db/tables/visits", other)
+    expect profile.wait_for_exit(10m) == 1 and profile.stderr().contains("db/tables/visits")
+    expect scenarios.read_file_bytes("db/findings/visits") is none
+  })
+}
+
 table Concurrent | arguments: Str {
   replace        | "import db people other.csv"
   add            | "import db other other.csv"

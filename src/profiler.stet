@@ -25,7 +25,7 @@ pub fn profile(folder: Path, settings: Settings, save_every: Duration) {
 }
 
 fn Profiler.profile_table(edit self, name: TableName) {
-  table = @db.open_table(name).read_table()
+  table = @db.open_unchanged(name, @tables).read_table()
   var progress = @resume(name)
   work = @search_rules(name, table, edit progress)
   searched = @search_references(name, table, edit progress)
@@ -87,7 +87,7 @@ fn Profiler.search_references(
   for other in unsearched {
     if not @targets.has(other) {
       @targets[other] =
-        references.read_targets(@db.open_table(TableName(other)), @settings.tolerance)
+        references.read_targets(@db.open_unchanged(TableName(other), @tables), @settings.tolerance)
     }
 
     found = references.find(table, sources, @targets[other], is_same_table: other == name)

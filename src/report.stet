@@ -13,7 +13,7 @@ pub fn print(folder: Path, max_rows: Size) -> Bool {
   tables = db.fingerprints()
   var is_finished = true
   for index, name in tables.keys().map(name => TableName(name)) {
-    table = db.open_table(name).read_table()
+    table = db.open_unchanged(name, tables).read_table()
     if index > 0 { Console.print("") }
     Console.print("Table {display.text(name)}: {table.row_count.with_noun("row")}")
 
@@ -22,7 +22,7 @@ pub fn print(folder: Path, max_rows: Size) -> Bool {
       :outdated => "the table has changed since it was profiled"
       :damaged => "the saved findings are damaged"
       :current(progress) => {
-        print_findings(db, table, progress, max_rows)
+        print_findings(db, tables, table, progress, max_rows)
         remaining_work(table, progress, tables)
       }
     }
@@ -42,7 +42,13 @@ fn remaining_work(table: Table, progress: Progress, tables: Fingerprints) -> Lit
   none
 }
 
-fn print_findings(db: Database, table: Table, progress: Progress, max_rows: Size) {
+fn print_findings(
+  db: Database,
+  tables: Fingerprints,
+  table: Table,
+  progress: Progress,
+  max_rows: Size,
+) {
   max_columns = progress.settings.max_columns
   percent = progress.settings.tolerance.text().without_trailing_zeros()
   Console.print("  Combinations of up to {max_columns.with_noun("column")}, tolerance {percent}%")
@@ -52,7 +58,7 @@ fn print_findings(db: Database, table: Table, progress: Progress, max_rows: Size
   print_section("Keys", report_rules.keys(table, findings))
   print_section("Dependent columns", report_rules.dependencies(table, findings))
 
-  references = report_references.lines(db, table, progress, max_rows)
+  references = report_references.lines(db, tables, table, progress, max_rows)
   print_section("Likely references", references.likely)
   print_section(
     "Near misses",

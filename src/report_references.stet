@@ -3,7 +3,7 @@ import ./database { Database, TableName }
 import ./display
 import ./likelihood { TargetFacts }
 import ./offenders
-import ./progress { Progress }
+import ./progress { Fingerprints, Progress }
 import ./references { Reference }
 import ./table_file { TableFile }
 import ./tables { Table }
@@ -16,12 +16,18 @@ pub data Lines {
   nearly_possible: List<Text> = [],
 }
 
-pub fn lines(db: Database, table: Table, progress: Progress, max_rows: Size) -> Lines {
+pub fn lines(
+  db: Database,
+  tables: Fingerprints,
+  table: Table,
+  progress: Progress,
+  max_rows: Size,
+) -> Lines {
   var lines = Lines {}, chance_targets = table.columns.map(_ => List<Text>())
   for name in progress.links.keys().sorted() {
     found = progress.links[name].references
     if found.is_empty() { continue }
-    file = db.open_table(TableName(name))
+    file = db.open_unchanged(TableName(name), tables)
     for reference in found {
       column = table.columns[reference.column]
       summary = file.summary(reference.target_column)
