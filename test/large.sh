@@ -1,0 +1,51 @@
+#!/bin/sh
+# Profiles a million rows with planted rules, and kills the profile in the middle.
+set -eu
+
+awk 'BEGIN { print "id"; for (i = 1; i <= 50000; i++) print i }' > customers.csv
+
+# Only the last row gives a product a second price, or names a customer who doesn't exist.
+awk 'BEGIN {
+  srand(1)
+  print "order,line,customer_id,product,price,a,b,c,d,e"
+  for (i = 0; i < 999999; i++) {
+    order = int(i / 4); product = int(rand() * 3000)
+    printf "%d,%d,%d,p%d,%d", order, i % 4, order % 50000 + 1, product, product % 700
+    for (spread = 2; spread < 100000; spread *= 10) printf ",%d", rand() * spread
+    print ""
+  }
+  print "249999,3,77777,p5,999,0,0,0,0,0"
+}' > lines.csv
+
+"$PROGRAM" import db customers customers.csv
+"$PROGRAM" import db lines lines.csv
+"$PROGRAM" export db lines | cmp lines.csv -
+cp -R db straight
+"$PROGRAM" profile straight > straight.log
+"$PROGRAM" report straight > expected
+
+for line in \
+  '(order, line) is a key$' \
+  '(product) determines price, except in 1 row$' \
+  '(order) determines customer_id, except in 1 row$' \
+  'customer_id refers to customers(id), except in 1 row$' \
+  'row 1000000 has no match for customer_id=77777'
+do
+  grep -q "^ *$line" expected || { echo "the report lacks: $line"; exit 1; }
+done
+
+"$PROGRAM" profile db --save-every 50ms > /dev/null &
+profile=$!
+while [ ! -e db/findings/lines ] && kill -0 "$profile"; do sleep 0.02; done
+kill -KILL "$profile"
+wait "$profile" || true
+
+code=0
+"$PROGRAM" report db > partial || code=$?
+test "$code" = 3
+grep -q 'Unfinished: there may be more rules' partial
+
+# The second run has less to do, and comes to the same report.
+"$PROGRAM" profile db > resumed.log
+test "$(grep '^lines' resumed.log)" != "$(grep '^lines' straight.log)"
+"$PROGRAM" report db | cmp expected -
