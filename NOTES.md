@@ -12,5 +12,19 @@
 3. Findings saved before a kill are discarded if their table has changed. For a reference, that's either table.
 4. No shortcut loses a rule: samples and earlier findings skip only what a check of every row wouldn't have reported.
 5. A profile that was killed and resumed gives the same report as one that ran straight through, and an unfinished report says that it's unfinished.
-6. The rows listed under a near miss really break it, and without its offending rows the rule would hold.
+6. The offending rows of a near miss really break it, and mending just those would make it hold.
 7. A table is stored whole or not at all, and reads back as it was imported, or is reported as damaged.
+
+## Other rules
+- Values are compared as exact text, so `1`, `01` and `1.0` differ.
+- Rows are numbered from 1, without the header.
+- Of the rows that repeat a key, all but the first are offenders. For a dependency, they're those without their group's commonest value, and on a tie the earliest value wins.
+- A reference is likely if the column is named after the target's table or column, or has a value that isn't a whole number, or repeats its values and uses at least half as many as the target has.
+- A key or dependency is "perhaps by chance" if its left side contains a near key, or columns that nearly determine the same column.
+- A column with no values refers to nothing. A table of fewer than two rows has no keys or dependencies to show.
+- Importing the same rows in the same order isn't a change, and keeps the findings.
+- A new tolerance starts each table again. A new `--max-columns` keeps what was found. A report uses the settings that each table was last profiled with.
+- Damaged findings are discarded. A damaged table stops any command that reads it, until it's imported again or dropped.
+- A dump with a malformed row, a wrong number of cells, or an empty or repeated column name is refused whole. Blank lines are skipped, except in a table of one column, where they're missing values.
+- A table's name can't be empty, begin with a dot, or have a slash or a control character. A table has at most 4,294,967,294 rows, since the format numbers them in 32 bits.
+- An import or a drop waits for running profiles and reports, and profiles take turns. If another program replaces a table that a profile or report has yet to read, that command fails.
