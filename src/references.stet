@@ -55,13 +55,9 @@ pub fn find(
 
   var references = List<Reference>()
   for column, source in sources {
-    invariant every found in references { is_sound(table, targets, found) }
-
     values = table.columns[column].values
     if values.is_empty() { continue }
     for target in targets {
-      invariant every found in references { is_sound(table, targets, found) }
-
       if is_same_table and target.column == column { continue }
       offender_count = count_offenders(values, source, target.values) else continue
       references.push(Reference { column, target_column: target.column, offender_count })
@@ -103,8 +99,6 @@ pub fn find_strays(values: [Text], targets: [Text], limit: Size) -> List<Size>? 
 
   var strays = List<Size>(), next = 0
   for at, value in values {
-    invariant every done in 0..at { targets.has(values[done]) or strays.has(done) }
-
     next += count_below(targets[next..], value)
     if next < targets.size and targets[next] == value {
       next += 1

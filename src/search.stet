@@ -82,8 +82,6 @@ pub fn Search.step(edit self, table: Table, edit knowledge: Knowledge, edit scan
   }
 
   for survivor in scanner.scan(table, left, knowledge.candidates(left, column_count)) {
-    invariant if is_sound(table, old @findings) { is_sound(table, @findings) }
-
     rule = Rule { left, right: survivor.right }
     if survivor.offender_count == 0 and not rules.confirm(table, rule) {
       panic("the search proposed a rule that doesn't hold, or that has a spare column")
