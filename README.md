@@ -51,10 +51,10 @@ A profile holds one table in memory, and the unique columns of the others. A mil
 
 **Proved.**
 - A reference is only recorded as holding if its target has every value in the column's list of values.
-- Saved findings are only loaded if their table still has the fingerprint that they were saved with, and references only if their target does too. Once read, findings whose fingerprints match are kept. A fingerprint is a SHA-256 of the table's contents.
+- Saved findings are only loaded if their table still has the fingerprint that they were saved with, and references only if their target does too. Once read, findings whose fingerprints match are kept.
 
 **Only tested.**
-- That the stored value lists and codes, which the proofs are about, match the CSV, and that a changed table gets a new fingerprint.
+- That the stored value lists and codes, which the proofs are about, match the CSV, and that a changed table gets a new fingerprint, which is a SHA-256 over its contents.
 - That samples and other shortcuts lose no rule, and that near misses and their rows are right. These are compared with a profiler that tries everything.
 - That findings are saved, resumed and printed faithfully, and that tables are replaced whole. The tests simulate kills, power cuts, failing disks and commands that run at once, and kill a real profile of a million rows.
 - Which references count as likely, which is a guess.

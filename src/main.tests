@@ -153,6 +153,22 @@ test "the report has the rules that hold, and near misses with their rows" with 
   })
 }
 
+test "a dependency that adds to a near miss is marked, and a missing value is shown"
+    with scenarios {
+  scenarios.run(main, autostart: false, () => {
+    _ = output_of("import db t", input: "kind,state\n" + "a,on\nb,on\n".repeat(3) + "c,\n")
+    _ = output_of("profile db --tolerance 20")
+    expect output_of("report db").ends_with("""
+        Dependent columns
+          (kind) determines state, perhaps by chance: see the near miss "state never varies"
+        Near misses
+          state never varies, except in 1 row
+            row 7 differs from row 1, which has state=on: kind=c, state=NULL
+
+      """)
+  })
+}
+
 const orders = "id,customer_id,shop\n1,2,north\n2,9,north\n3,,south\n4,2,south\n5,3,north\n"
 
 test "the report has references, and drops them when their target changes" with scenarios {
