@@ -3,8 +3,12 @@ import ./samples { RowCount, random_table, table_of }
 
 fn without(table: Table, removed: Set<Int>) -> Table {
   kept = List.filled_by(table.row_count, row => row).filter(row => not removed.has(row))
-  columns =
-    table.columns.map(column => Column { ..column, codes: kept.map(row => column.codes[row]) })
+  columns = table.columns.map(column => {
+    var builder = tables.ColumnBuilder(column.name)
+    for row in kept { builder.add(column.cell(row)) }
+    builder.finish()
+  })
+
   Table { row_count: kept.size, columns }
 }
 

@@ -31,6 +31,33 @@ pub spec fn holds(table: Table, left: [Int], right: Int?) -> Bool {
   }
 }
 
+// Codes only save time. A rule holds just if it holds of the text in the cells.
+pub proof fn holds_of_the_cells(table: Table, left: [Int], right: Int?) {
+  require every column in left { 0 <= column < table.columns.size }
+  require if right is some(column) { 0 <= column < table.columns.size }
+  claim holds(table, left, right) == every a in 0..table.row_count {
+    every b in 0..table.row_count {
+      if a != b and every column in left { has_same_text(table, column, a, b) } {
+        right is some(column) and has_same_text(table, column, a, b)
+      }
+    }
+  }
+
+  prove every column in 0..table.columns.size {
+    every a in 0..table.row_count {
+      every b in 0..table.row_count {
+        has_same_text(table, column, a, b) == (code(table, column, a) == code(table, column, b))
+      }
+    }
+  } by {
+    tables.codes_stand_for_cells(table.columns[column])
+  }
+}
+
+spec fn has_same_text(table: Table, column: Int, a: Int, b: Int) -> Bool {
+  table.columns.get(column) is some(cells) and cells.text_at(a) == cells.text_at(b)
+}
+
 spec fn is_smaller(part: [Int], whole: [Int]) -> Bool {
   (every column in part { whole.has(column) }) and any column in whole { not part.has(column) }
 }

@@ -12,7 +12,6 @@ test "only a rule that holds and has no spare column is confirmed" {
   expect not confirm(table, Rule { left: [1, 2], right: 3 })
 }
 
-// The proof is about codes. This ties it to the cells that were imported.
 test "checking every row agrees with comparing the cells" (seed: Int, row_count: RowCount) {
   table = random_table(seed, row_count)
   for left in model.subsets([0, 1, 2]) {

@@ -9,18 +9,79 @@ pub const missing: u32 = 0
 pub const max_rows = 0xffff_fffe
 
 // `codes` has an entry for each row, which is `missing`, or else a position in `values` plus one.
-pub data Column { name: Text, values: List<Text>, codes: List<u32> }
+pub type Column {
+  pub readonly name: Text,
+  pub readonly values: List<Text>,
+  pub readonly codes: List<u32>,
+}
+  claim every at in 1..@values.size { @values[at - 1] < @values[at] }
+  claim every code in @codes { code <= @values.size }
+  claim uses_every_value(@codes, @values)
 
 pub Column is Bytes { is_saved = true }
 
 pub data Table { row_count: Size, columns: List<Column> }
   where row_count <= max_rows, every column in columns { column.codes.size == row_count }
 
+// Every column that's read from a file is put to this test, so it takes just one pass.
+fn uses_every_value(codes: [u32], values: [Text]) -> Bool {
+  claim result == every at in 0..values.size {
+    any code in codes { code == at + 1 }
+  }
+
+  var is_used = List.filled(values.size, false)
+  for row, code in codes {
+    invariant every at in 0..values.size {
+      is_used[at] == any seen in codes[..row] { seen == at + 1 }
+    }
+
+    if 1 <= code <= values.size { is_used[code - 1] = true }
+  }
+
+  not is_used.has(false)
+}
+
+// What a row has in this column.
+pub spec fn Column.text_at(self, row: Int) -> Text? { @values.get(try @codes.get(row) - 1) }
+
+pub spec fn Column.has_cell(self, value: Text) -> Bool {
+  any row in 0..@codes.size { @text_at(row) == value }
+}
+
+// They're in order, and all different.
+pub spec fn is_ascending(values: [Text]) -> Bool {
+  every b in 0..values.size {
+    every a in 0..b { values[a] < values[b] }
+  }
+}
+
+pub proof fn values_ascend(column: Column) { claim is_ascending(column.values) }
+
+// Comparing two rows' codes is the same as comparing their cells.
+pub proof fn codes_stand_for_cells(column: Column) {
+  claim every a in 0..column.codes.size {
+    every b in 0..column.codes.size {
+      (column.codes[a] == column.codes[b]) == (column.text_at(a) == column.text_at(b))
+    }
+  }
+
+  values_ascend(column)
+}
+
+// The list of values has just what the rows have.
+pub proof fn values_are_the_cells(column: Column) {
+  claim every value: Text { column.values.has(value) == column.has_cell(value) }
+}
+
 pub fn Column.value_of(self, code: u32) -> Str? {
   if code == missing { none } else { @values[code - 1][..] }
 }
 
-pub fn Column.cell(self, row: Int) -> Str? { @value_of(@codes[row]) }
+pub fn Column.cell(self, row: Int) -> Str? {
+  claim result == @text_at(row)
+
+  @value_of(@codes[row])
+}
 
 // Every code is below this.
 pub fn Column.code_count(self) -> Size { @values.size + 1 }
@@ -29,12 +90,28 @@ pub fn Column.missing_count(self) -> Size { @codes.count(code => code == missing
 
 // Collects a column's cells. Until `finish`, values are numbered in the order that they arrive.
 pub type ColumnBuilder { name: Text, code_by_value: Map<Text, u32>, codes: List<u32> }
+  claim every at, entry in @code_by_value.entry_list() {
+    entry.value == at + 1 and @codes.has(entry.value)
+  }
+  claim every code in @codes { code <= @code_by_value.size }
+
+// The cells that have been added.
+pub spec fn ColumnBuilder.cells(self) -> [Text?] {
+  @codes.map(code => @code_by_value.entry_list().get(code - 1)?.key)
+}
 
 pub fn ColumnBuilder.new(name: Str) -> ColumnBuilder {
+  claim result.cells().is_empty()
+
   ColumnBuilder { name, code_by_value: Map(), codes: [] }
 }
 
 pub fn ColumnBuilder.add(edit self, cell: Str?) {
+  claim @cells().size == old @cells().size + 1
+  claim every row, text in @cells() {
+    if row < old @cells().size { text == (old @cells())[row] } else { text == cell }
+  }
+
   value = cell else {
     @codes.push(missing)
     return
@@ -45,17 +122,45 @@ pub fn ColumnBuilder.add(edit self, cell: Str?) {
 }
 
 pub fn ColumnBuilder.finish(take self) -> Column {
+  // Sorting and renumbering the values changes no cell.
+  claim result.codes.size == old @cells().size
+  claim every row, text in old @cells() { result.text_at(row) == text }
+
   ColumnBuilder { name, code_by_value, codes: arrival_codes } = take self
   var entries = code_by_value.entry_list(), codes = arrival_codes
   entries.sort_by(entry => entry.key[..])
 
   var values = List<Text>(), sorted_code = List.filled(entries.size + 1, missing)
+  spec sorted = entries
+  spec old_codes = codes
+  spec arrived = code_by_value.entry_list()
+  prove sorted.all_distinct(entry => entry.value)
+  prove every entry in sorted {
+    1 <= entry.value <= sorted.size and old_codes.has(entry.value)
+  }
+
   for entry in take entries {
+    invariant sorted_code[missing] == missing
+    invariant every at, value in values {
+      value == sorted[at].key and sorted_code[sorted[at].value] == at + 1
+    }
+
     sorted_code[entry.value] = u32(values.size + 1)
     values.push(take entry.key)
   }
 
   for edit code in codes { code = sorted_code[code] }
+
+  prove every row, code in old_codes { codes[row] == sorted_code[code] }
+  prove every at in 0..values.size {
+    any code in codes { code == at + 1 }
+  } by {
+    prove old_codes.has(sorted[at].value)
+  }
+
+  prove every entry in arrived { values.get(sorted_code[entry.value] - 1) == entry.key } by {
+    prove sorted.has(entry)
+  }
 
   Column { name, values, codes }
 }

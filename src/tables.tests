@@ -8,3 +8,21 @@ test "a column gives back its cells, and lists each value once, in order" (cells
   expect column.values == Set.of(cells.filter_map(cell => cell)).keys().sorted()
   expect column.missing_count() == cells.count(cell => cell is none)
 }
+
+// It's written as a Column is, but can hold anything.
+data Unchecked { name: Text, values: List<Text>, codes: List<u32> }
+
+Unchecked is Bytes
+
+fn is_read(values: List<Text>, codes: List<u32>) -> Bool {
+  bytes.try_decode<Column>(bytes.encode(Unchecked { name: "a", values, codes })) is not none
+}
+
+test is_read {
+  ["a", "b"], [2, 0, 1] => true
+  [], [0]               => true
+  ["b", "a"], [1, 2]    => false
+  ["a", "a"], [1, 2]    => false
+  ["a", "b"], [1, 1]    => false
+  ["a", "b"], [1, 2, 3] => false
+}
