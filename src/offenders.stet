@@ -42,12 +42,39 @@ fn first_with_commonest_code(group: [u32], codes: [u32]) -> Int {
 
 // The rows whose value in `column` isn't in `target`, in order.
 pub fn of_reference(column: Column, target: Column) -> List<Int> {
+  claim result == references.stray_rows(column, target)
+
+  proof {
+    tables.values_ascend(column)
+    tables.values_ascend(target)
+    references.strays_by_code(column, target)
+  }
+
   strays = references.find_strays(column.values, target.values, limit: column.values.size)
     else panic("there can't be more strays than values")
 
   var is_stray = List.filled(column.code_count(), false), rows = List<Int>()
-  for at in strays { is_stray[at + 1] = true }
+  for done, at in strays {
+    invariant is_stray.size == column.values.size + 1
+    invariant every code, is_marked in is_stray {
+      is_marked == any each in strays[..done] { each + 1 == code }
+    }
+
+    is_stray[at + 1] = true
+  }
+
+  prove every code, is_marked in is_stray {
+    is_marked == references.is_stray_code(column, target.values, code)
+  } by {
+    if code > 0 {
+      prove range_list(0, column.values.size)[code - 1] == code - 1
+    }
+  }
+
   for row, code in column.codes {
+    invariant rows == range_list(0, row)
+      .filter(each => references.is_stray_code(column, target.values, column.codes[each]))
+
     if is_stray[code] { rows.push(row) }
   }
 

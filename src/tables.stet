@@ -48,6 +48,8 @@ pub spec fn Column.has_cell(self, value: Text) -> Bool {
   any row in 0..@codes.size { @text_at(row) == value }
 }
 
+pub spec fn Column.present_count(self) -> Int { @codes.count(code => code != missing) }
+
 // They're in order, and all different.
 pub spec fn is_ascending(values: [Text]) -> Bool {
   every b in 0..values.size {

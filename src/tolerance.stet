@@ -5,7 +5,18 @@ pub type Tolerance = Decimal(2) where 0 <= it < 50, "has to be at least 0 and be
 
 // `tested_rows` counts the rows that put the rule to the test.
 pub fn allowance(tolerance: Tolerance, tested_rows: Size) -> Size {
+  claim result == share(tolerance, tested_rows)
+
   Size(i128(tested_rows) * tolerance.units / 10_000)
+}
+
+// That percentage of the rows, rounded down.
+pub spec fn share(tolerance: Tolerance, rows: Int) -> Int {
+  opaque
+
+  claim if rows >= 0 { 0 <= result <= rows }
+
+  rows * tolerance.units / 10_000
 }
 
 test allowance {
