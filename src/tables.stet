@@ -44,6 +44,10 @@ fn uses_every_value(codes: [u32], values: [Text]) -> Bool {
 // What a row has in this column.
 pub spec fn Column.text_at(self, row: Int) -> Text? { @values.get(try @codes.get(row) - 1) }
 
+pub spec fn Column.code_at(self, row: Int) -> Int {
+  if 0 <= row < @codes.size { @codes[row] } else { -1 }
+}
+
 pub spec fn Column.has_cell(self, value: Text) -> Bool {
   any row in 0..@codes.size { @text_at(row) == value }
 }
