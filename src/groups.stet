@@ -1,7 +1,9 @@
 // The rows that agree in some columns, in groups. A row that agrees with no other can't break a
 // rule, so it's left out, and each column that's added leaves fewer rows to scan.
-part proofs/groups
+part proofs/groups, proofs/agreement, proofs/excess
 
+import ./mending
+import ./rules { agree, clash }
 import ./tables { Column, Table }
 
 // `rows` has one group after another, each in order, and `ends` says where each one ends.
@@ -10,6 +12,39 @@ pub type Groups { rows: List<u32> = [], ends: List<u32> = [] }
 
 // The rows of each group.
 pub spec fn Groups.lists(self) -> [[u32]] { lists_of(@rows, @ends) }
+
+// The rows of each list agree in `left`, and those of two lists don't. A sample is like this too.
+pub spec fn are_groups(lists: [[u32]], table: Table, left: [Int]) -> Bool {
+  every at, list in lists {
+    is_group(list, table, left)
+      and every earlier in 0..at { are_apart(lists[earlier], list, table, left) }
+  }
+}
+
+pub spec fn is_group(list: [u32], table: Table, left: [Int]) -> Bool {
+  not list.is_empty() and list.all_distinct(row => row) and every a in list {
+    a < table.row_count and every b in list { agree(table, left, a, b) }
+  }
+}
+
+spec fn are_apart(list: [u32], other: [u32], table: Table, left: [Int]) -> Bool {
+  every a in list {
+    every b in other { not agree(table, left, a, b) }
+  }
+}
+
+// No row that agrees with another is left out.
+pub spec fn are_complete(lists: [[u32]], table: Table, left: [Int]) -> Bool {
+  every a in 0..table.row_count {
+    every b in 0..table.row_count {
+      if a != b and agree(table, left, a, b) { are_together(lists, u32(a), u32(b)) }
+    }
+  }
+}
+
+spec fn are_together(lists: [[u32]], a: u32, b: u32) -> Bool {
+  any list in lists { list.has(a) and list.has(b) }
+}
 
 // Working space with an entry for each code. Every count is 0 between calls, so that a scan costs
 // as much as its rows, however many values the column has.
@@ -21,13 +56,17 @@ pub fn Scratch.new(table: Table) -> Scratch {
   Scratch { counts: List.filled(size, u32(0)), places: List.filled(size, u32(0)) }
 }
 
+spec fn is_all_rows(lists: [[u32]], row_count: Int) -> Bool {
+  if row_count < 2 {
+    lists.is_empty()
+  } else {
+    lists.size == 1 and lists[0] == range_list(0, row_count)
+  }
+}
+
 // With no columns to tell them apart, all the rows agree.
 pub fn Groups.of_all(row_count: Size) -> Groups {
-  claim if row_count < 2 {
-    result.lists().is_empty()
-  } else {
-    result.lists().size == 1 and result.lists()[0] == range_list(0, row_count)
-  }
+  claim is_all_rows(result.lists(), row_count)
 
   if row_count < 2 { return Groups {} }
   Groups { rows: List.filled_by(row_count, row => u32(row)), ends: [u32(row_count)] }
@@ -151,10 +190,24 @@ fn Groups.add_parts(edit self, group: [u32], column: Column, edit scratch: Scrat
   }
 }
 
+pub spec fn split_lists(lists: [[u32]], table: Table, columns: [Int]) -> [[u32]] {
+  last = columns.last() else return lists
+  earlier = split_lists(lists, table, columns[..columns.size - 1])
+  column = table.columns.get(last) else return earlier
+  earlier.flat_map(list => parts_of(list, column))
+}
+
 pub fn Groups.split_by_all(self, table: Table, columns: [Int], edit scratch: Scratch) -> Groups {
+  claim result.lists() == split_lists(@lists(), table, columns)
+
   first = columns.first() else return self
   var parts = @split(table.columns[first], edit scratch)
-  for column in columns[1..] { parts = parts.split(table.columns[column], edit scratch) }
+  for at in 1..columns.size {
+    invariant parts.lists() == split_lists(@lists(), table, columns[..at])
+
+    parts = parts.split(table.columns[columns[at]], edit scratch)
+  }
+
   parts
 }
 

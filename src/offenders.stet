@@ -1,5 +1,6 @@
 // Finds the rows that keep a near miss from holding. A profile only saves how many there are.
 import ./groups { Groups, Scratch }
+import ./mending
 import ./references
 import ./rules { Rule }
 import ./tables { Column, Table }
@@ -11,33 +12,109 @@ pub data Offender { row: Int, kept: Int }
 // the first is kept. For a dependency, it's those with the commonest value, or the earliest on a
 // tie.
 pub fn of_rule(table: Table, rule: Rule) -> List<Offender> {
-  var scratch = Scratch(table), offenders = List<Offender>()
-  groups = Groups.of_all(table.row_count).split_by_all(table, rule.left, edit scratch)
-  for index in 0..groups.count() {
-    group = groups.group(index)
-    right = rule.right else {
-      for row in group[1..] { offenders.push(Offender { row, kept: group[0] }) }
-      continue
-    }
+  spec rows = result.map(offender => offender.row)
 
-    codes = table.columns[right].codes
-    kept = first_with_commonest_code(group, codes)
-    for row in group {
-      if codes[row] != codes[kept] { offenders.push(Offender { row, kept }) }
-    }
+  // Each offender breaks the rule together with a row that stays, and the rule holds without them.
+  claim every offender in result {
+    is_offense(table, rule, offender) and not rows.has(offender.kept)
   }
 
+  claim mending.holds_without(table, rule.left, rule.right, rows)
+  claim result.size == mending.fewest(table, rule.left, rule.right)
+  claim every at in 1..result.size { result[at - 1].row < result[at].row }
+
+  var scratch = Scratch(table), offenders = List<Offender>()
+  all_rows = Groups.of_all(table.row_count)
+  agreeing = all_rows.split_by_all(table, rule.left, edit scratch)
+  spec lists = agreeing.lists()
+  proof {
+    groups.all_rows_agree(all_rows.lists(), table)
+    groups.splitting_groups(all_rows.lists(), table, [], rule.left, rule.left)
+    groups.excess_is_exact(lists, table, rule.left, rule.right)
+  }
+
+  for index in 0..agreeing.count() {
+    invariant offenders.map(each => each.row)
+      == groups.clashing(lists[..index], table, rule.left, rule.right)
+    invariant every each in offenders {
+      is_offense(table, rule, each)
+        and not groups.clashing(lists, table, rule.left, rule.right).has(each.kept)
+    }
+
+    offenders.append(in_group(agreeing.group(index), table, rule))
+  }
+
+  prove lists[..lists.size] == lists
+  in_order(offenders)
+}
+
+spec fn is_offense(table: Table, rule: Rule, offender: Offender) -> Bool {
+  0 <= offender.row < table.row_count
+    and 0 <= offender.kept < table.row_count
+    and rules.clash(table, rule.left, rule.right, offender.row, offender.kept)
+}
+
+fn in_order(offenders: [Offender]) -> List<Offender> {
+  spec rows = offenders.map(each => each.row)
+  proved require rows.all_distinct(row => row)
+  claim result.size == offenders.size and every each in result { offenders.has(each) }
+  claim every row: Int { result.map(each => each.row).has(row) == rows.has(row) }
+  claim every at in 1..result.size { result[at - 1].row < result[at].row }
+
+  prove offenders.all_distinct(each => each.row)
   offenders.sorted_by(offender => offender.row)
 }
 
-fn first_with_commonest_code(group: [u32], codes: [u32]) -> Int {
-  var counts = Map<u32, Int>(), best = group[0]
-  for row in group { counts.increment(codes[row]) }
-  for row in group {
-    if counts[codes[row]] > counts[codes[best]] { best = row }
+fn in_group(group: [u32], table: Table, rule: Rule) -> List<Offender> {
+  proved require groups.is_group(group, table, rule.left)
+  spec keeper = groups.keeper(group, table, rule.right)
+  claim result.map(each => each.row) == groups.clashing_in(group, table, rule.left, rule.right)
+  claim every each in result { is_offense(table, rule, each) and each.kept == keeper }
+
+  proof unfold groups.keeper(group, table, rule.right)
+  kept = if rule.right is some(right) {
+    first_with_commonest_code(group, table.columns[right])
+  } else {
+    group[0]
   }
 
-  best
+  rows = if rule.right is some(right) {
+    codes = table.columns[right].codes
+    group.filter(row => codes[row] != codes[kept])
+  } else {
+    group.filter(row => row != kept)
+  }
+
+  prove rows == group.filter(row => rules.clash(table, rule.left, rule.right, row, keeper))
+  rows.map(row => Offender { row, kept })
+}
+
+fn first_with_commonest_code(group: [u32], column: Column) -> u32 {
+  claim result == groups.first_commonest(group, column)
+
+  codes = column.codes
+  var counts = Map<u32, Int>(), best = 0
+  for at, row in group {
+    invariant every code: u32 {
+      (counts.get(code) else 0) == groups.tally(group[..at], column, code)
+    }
+
+    counts.increment(codes[row])
+    proof groups.one_more_row(group, column, at)
+  }
+
+  prove group[..group.size] == group
+  for at, row in group {
+    invariant 0 <= best <= at, best == 0 or best < at
+    invariant every earlier in 0..at {
+      groups.tally(group, column, column.code_at(group[earlier])) + Int(earlier < best)
+        <= groups.tally(group, column, column.code_at(group[best]))
+    }
+
+    if counts[codes[row]] > counts[codes[group[best]]] { best = at }
+  }
+
+  group[best]
 }
 
 // The rows whose value in `column` isn't in `target`, in order.

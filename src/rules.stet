@@ -6,7 +6,7 @@ import ./tables { Table }
 // named by their positions in the table.
 pub data Rule { left: List<Int>, right: Int? }
 
-spec fn code(table: Table, column: Int, row: Int) -> Int {
+pub spec fn code(table: Table, column: Int, row: Int) -> Int {
   if 0 <= column < table.columns.size and 0 <= row < table.columns[column].codes.size {
     table.columns[column].codes[row]
   } else {
@@ -14,12 +14,12 @@ spec fn code(table: Table, column: Int, row: Int) -> Int {
   }
 }
 
-spec fn agree(table: Table, columns: [Int], a: Int, b: Int) -> Bool {
+pub spec fn agree(table: Table, columns: [Int], a: Int, b: Int) -> Bool {
   every column in columns { code(table, column, a) == code(table, column, b) }
 }
 
 // Whether the rows a and b, taken together, break the rule.
-spec fn clash(table: Table, left: [Int], right: Int?, a: Int, b: Int) -> Bool {
+pub spec fn clash(table: Table, left: [Int], right: Int?, a: Int, b: Int) -> Bool {
   a != b
     and agree(table, left, a, b)
     and if right is some(column) { code(table, column, a) != code(table, column, b) } else { true }

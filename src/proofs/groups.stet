@@ -51,7 +51,7 @@ spec fn repeated_codes(rows: [u32], column: Column, count: Int) -> [Int] {
   if is_first and tally(rows, column, code) > 1 { earlier + [code] } else { earlier }
 }
 
-proof fn one_more_row(rows: [u32], column: Column, at: Int) {
+pub proof fn one_more_row(rows: [u32], column: Column, at: Int) {
   require 0 <= at < rows.size
   claim every code: Int {
     before = having(rows[..at], column, code)
