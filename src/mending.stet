@@ -1,6 +1,7 @@
 // Defines how many rows break a rule, for the claims about near misses. None of this runs.
 import ./rules { clash }
 import ./tables { Table }
+import ./tolerance { Tolerance, share }
 
 // The rule holds for every two of the other rows.
 pub spec fn holds_without(table: Table, left: [Int], right: Int?, removed: [Int]) -> Bool {
@@ -26,6 +27,13 @@ pub spec fn fewest(table: Table, left: [Int], right: Int?) -> Int {
 
   range_list(0, table.row_count).find_where(count => can_mend(table, left, right, count))
     else table.row_count
+}
+
+// The rule holds, or is within the tolerance of holding. All the rows test a key, and those that
+// repeat another's left side test a dependency.
+pub spec fn is_close(table: Table, tolerance: Tolerance, left: [Int], right: Int?) -> Bool {
+  tested_rows = if right is none { table.row_count } else { fewest(table, left, none) }
+  fewest(table, left, right) <= share(tolerance, tested_rows)
 }
 
 pub proof fn no_fewer_will_do(table: Table, left: [Int], right: Int?, removed: [Int]) {

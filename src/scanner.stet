@@ -1,8 +1,12 @@
 // Tries the rules that have one combination of columns on their left: first on a sample, and then,
 // for those that survive it, on the whole table.
-import ./groups { Groups, Scratch }
+import ./groups {
+  Groups, Scratch, all_rows_agree, are_complete, are_groups, excess, excess_is_a_lower_bound,
+  excess_is_exact, split_lists, splitting_groups,
+}
+import ./mending { fewest }
 import ./tables { Table }
-import ./tolerance { Tolerance, allowance }
+import ./tolerance { Tolerance, allowance, share, share_grows }
 
 // A rule to try. It's a key if there's no `right`. Unless it `may_miss`, one offending row ends it.
 pub data Candidate { right: Int?, may_miss: Bool }
@@ -15,19 +19,40 @@ pub data Work { disproved_by_sample: Size = 0, scanned: Size = 0 }
 data Start { whole: Groups, sample: Groups? }
 
 pub type Scanner {
-  tolerance: Tolerance,
+  pub readonly tolerance: Tolerance,
   all_rows: Start,
   by_column: List<Start>,
   scratch: Scratch,
   pub readonly work: Work = Work {},
 }
 
+pub spec fn Scanner.is_for(self, table: Table, tolerance: Tolerance) -> Bool {
+  @tolerance == tolerance
+    and @all_rows.is_for(table, [])
+    and every column, start in @by_column { start.is_for(table, [column]) }
+}
+
+spec fn Start.is_for(self, table: Table, left: [Int]) -> Bool {
+  opaque
+  are_groups(@whole.lists(), table, left)
+    and are_complete(@whole.lists(), table, left)
+    and if @sample is some(sample) { are_groups(sample.lists(), table, left) }
+}
+
 pub fn Scanner.new(table: Table, tolerance: Tolerance) -> Scanner {
+  claim result.is_for(table, tolerance)
+
   // A sample can only rule out a near miss if it has room for more offenders than are allowed.
   sample_size = 4 * allowance(tolerance, table.row_count) + table.row_count / 64 + 16
   all_rows = Groups.of_all(table.row_count)
   var scratch = Scratch(table), by_column = List<Start>()
-  for column in table.columns {
+  proof all_rows_agree(all_rows.lists(), table)
+  for at, column in table.columns {
+    invariant by_column.size == at
+      and every done, start in by_column { start.is_for(table, [done]) }
+
+    proof splitting_groups(all_rows.lists(), table, [], [at], [at])
+    proof unfold split_lists(all_rows.lists(), table, [at]) 2
     by_column.push(Start(all_rows.split(column, edit scratch), sample_size))
   }
 
@@ -35,17 +60,51 @@ pub fn Scanner.new(table: Table, tolerance: Tolerance) -> Scanner {
 }
 
 fn Start.new(take whole: Groups, sample_size: Size) -> Start {
+  claim every table: Table {
+    every left: List<Int> {
+      if are_groups(whole.lists(), table, left) and are_complete(whole.lists(), table, left) {
+        result.is_for(table, left)
+      }
+    }
+  }
+
   sample = if whole.row_count() >= 2 * sample_size { some(whole.sample(sample_size)) } else { none }
   Start { whole, sample }
 }
 
-// Returns the candidates that hold or nearly hold. `table` has to be the one that `new` was given.
+// What a check of every row would say. A dependency on a key doesn't count.
+pub spec fn Candidate.survives(self, table: Table, tolerance: Tolerance, left: [Int]) -> Bool {
+  (@right is none or fewest(table, left, none) > 0)
+    and if @may_miss {
+      mending.is_close(table, tolerance, left, @right)
+    } else {
+      fewest(table, left, @right) == 0
+    }
+}
+
+// Returns the candidates that hold or nearly hold.
 pub fn Scanner.scan(
   edit self,
   table: Table,
   left: [Int],
   take candidates: List<Candidate>,
 ) -> List<Survivor> {
+  proved require @is_for(table, @tolerance)
+  claim @is_for(table, old @tolerance)
+
+  // The sample loses no candidate, and the counts are exact.
+  claim every each in old candidates {
+    if each.survives(table, @tolerance, left) {
+      any found in result { found.right == each.right }
+    }
+  }
+
+  claim every found in result {
+    found.offender_count == fewest(table, left, found.right) and any each in old candidates {
+      each.right == found.right and each.survives(table, @tolerance, left)
+    }
+  }
+
   // The columns with the most values go first, since they leave the fewest rows.
   order = left.sorted_by(column => -table.columns[column].values.size)
   start = if order.first() is some(first) { @by_column[first] } else { @all_rows }
@@ -55,11 +114,26 @@ pub fn Scanner.scan(
     dependency: allowance(@tolerance, start.whole.repeat_count()),
   }
 
+  spec done = order[..min(1, order.size)]
+  proof {
+    prove order == done + rest
+    prove done == if order.is_empty() { [] } else { [order[0]] }
+    prove start.is_for(table, done)
+    scanning_from(start, table, done, rest, left)
+    share_grows(@tolerance, fewest(table, left, none), fewest(table, done, none))
+  }
+
+  spec proposed = candidates
   if start.sample is some(sample) {
     groups = sample.split_by_all(table, rest, edit @scratch)
     before = candidates.size
-    candidates.retain(each => try_on(groups, table, each, limits, edit @scratch) is not none)
+    candidates = try_all(groups, table, candidates, limits, edit @scratch).map(((each, _)) => each)
     @work.disproved_by_sample += before - candidates.size
+  }
+
+  prove every each in candidates { proposed.has(each) }
+  prove every each in proposed {
+    if each.survives(table, @tolerance, left) { candidates.has(each) }
   }
 
   if candidates.is_empty() { return [] }
@@ -67,33 +141,105 @@ pub fn Scanner.scan(
   @work.scanned += candidates.size
   groups = start.whole.split_by_all(table, rest, edit @scratch)
 
+  prove excess(groups.lists(), table, none) == fewest(table, left, none)
+
   // A key determines every other column, which isn't worth saying.
   if groups.repeat_count() == 0 { candidates.retain(each => each.right is none) }
 
   // Only the rows that repeat another's left side test a dependency. Until now, just an upper bound
   // on their number was known.
   limits.dependency = allowance(@tolerance, groups.repeat_count())
-  candidates.filter_map(each => try_on(groups, table, each, limits, edit @scratch))
+  prove limits.dependency == share(@tolerance, fewest(table, left, none))
+  prove every each in candidates {
+    proposed.has(each)
+      and each.survives(table, @tolerance, left)
+        == (excess(groups.lists(), table, each.right) <= limits.of(each))
+  }
+
+  prove every each in proposed {
+    if each.survives(table, @tolerance, left) { candidates.has(each) }
+  }
+
+  try_all(groups, table, candidates, limits, edit @scratch)
+    .map(((each, offender_count)) => Survivor { right: each.right, offender_count })
 }
 
 // The most offending rows that a near miss may have.
 data Limits { key: Size, dependency: Size }
 
-// Returns none if too many of the rows in `groups` break the rule.
-fn try_on(
+fn Limits.of(self, candidate: Candidate) -> Size {
+  if not candidate.may_miss { 0 } else if candidate.right is none { @key } else { @dependency }
+}
+
+// Returns the candidates that few enough of the rows in `groups` break, each with how many do.
+fn try_all(
   groups: Groups,
   table: Table,
-  candidate: Candidate,
+  candidates: [Candidate],
   limits: Limits,
   edit scratch: Scratch,
-) -> Survivor? {
-  Candidate { right, may_miss } = candidate
-  limit = if not may_miss { 0 } else if right is none { limits.key } else { limits.dependency }
-  offender_count = if right is some(column) {
-    try groups.count_odd_rows(table.columns[column], limit, edit scratch)
-  } else {
-    groups.repeat_count()
+) -> List<(Candidate, Size)> {
+  claim every (each, count) in result {
+    candidates.has(each)
+      and count == excess(groups.lists(), table, each.right)
+      and count <= limits.of(each)
   }
 
-  if offender_count <= limit { Survivor { right, offender_count } } else { none }
+  claim every each in candidates {
+    excess(groups.lists(), table, each.right) > limits.of(each)
+      or any (kept, _) in result { kept == each }
+  }
+
+  var passed = List<(Candidate, Size)>()
+  for at, candidate in candidates {
+    invariant every (each, count) in passed {
+      candidates.has(each)
+        and count == excess(groups.lists(), table, each.right)
+        and count <= limits.of(each)
+    }
+
+    invariant every each in candidates[..at] {
+      excess(groups.lists(), table, each.right) > limits.of(each)
+        or any (kept, _) in passed { kept == each }
+    }
+
+    limit = limits.of(candidate)
+    offender_count = if candidate.right is some(column) {
+      groups.count_odd_rows(table.columns[column], limit, edit scratch) else continue
+    } else {
+      groups.repeat_count()
+    }
+
+    if offender_count <= limit { passed.push((candidate, offender_count)) }
+  }
+
+  passed
+}
+
+proof fn scanning_from(start: Start, table: Table, done: [Int], rest: [Int], left: [Int]) {
+  require start.is_for(table, done), groups.has_same_columns(left, done + rest)
+  claim fewest(table, left, none) <= fewest(table, done, none)
+  claim excess(start.whole.lists(), table, none) == fewest(table, done, none)
+  claim every right: Int? {
+    excess(split_lists(start.whole.lists(), table, rest), table, right)
+      == fewest(table, left, right)
+  } by {
+    excess_is_exact(split_lists(start.whole.lists(), table, rest), table, left, right)
+  }
+
+  claim every right: Int? {
+    if start.sample is some(sample) {
+      excess(split_lists(sample.lists(), table, rest), table, right) <= fewest(table, left, right)
+    }
+  } by {
+    if start.sample is some(part) {
+      splitting_groups(part.lists(), table, done, rest, left)
+      excess_is_a_lower_bound(split_lists(part.lists(), table, rest), table, left, right)
+    }
+  }
+
+  unfold start.is_for(table, done)
+  splitting_groups(start.whole.lists(), table, done, rest, left)
+  excess_is_exact(start.whole.lists(), table, done, none)
+  mending.no_more_when_refined(table, left, done, none)
 }

@@ -70,6 +70,8 @@ pub spec fn is_sound(table: Table, findings: [Finding]) -> Bool {
 
 // Tries the next combination, or skips a run of hopeless ones.
 pub fn Search.step(edit self, table: Table, edit knowledge: Knowledge, edit scanner: Scanner) {
+  proved require scanner.is_for(table, scanner.tolerance)
+  claim scanner.is_for(table, old scanner.tolerance)
   claim if is_sound(table, old @findings) { is_sound(table, @findings) }
 
   left = @next

@@ -19,6 +19,11 @@ pub spec fn share(tolerance: Tolerance, rows: Int) -> Int {
   rows * tolerance.units / 10_000
 }
 
+pub proof fn share_grows(tolerance: Tolerance, fewer: Int, more: Int) {
+  require 0 <= fewer <= more
+  claim share(tolerance, fewer) <= share(tolerance, more)
+}
+
 test allowance {
   1, 99        => 0
   1, 100       => 1

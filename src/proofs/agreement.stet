@@ -38,7 +38,7 @@ pub proof fn splitting_groups(lists: [[u32]], table: Table, done: [Int], rest: [
   }
 }
 
-spec fn has_same_columns(a: [Int], b: [Int]) -> Bool {
+pub spec fn has_same_columns(a: [Int], b: [Int]) -> Bool {
   (every column in a { b.has(column) }) and every column in b { a.has(column) }
 }
 
