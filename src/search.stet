@@ -3,6 +3,7 @@
 import ./rules { Rule }
 import ./scanner { Candidate, Scanner }
 import ./tables { Table }
+import ./combinations
 
 // A rule that holds, or a near miss, which would hold without its offending rows.
 pub data Finding { rule: Rule, offender_count: Size }
@@ -78,7 +79,7 @@ pub fn Search.step(edit self, table: Table, edit knowledge: Knowledge, edit scan
   column_count = table.columns.size
   for size in 0..=left.size {
     if knowledge.has_spare_column(left[..size]) {
-      @next = combination_after(left, size, column_count)
+      @next = combinations.combination_after(left, size, column_count)
       return
     }
   }
@@ -94,20 +95,7 @@ pub fn Search.step(edit self, table: Table, edit knowledge: Knowledge, edit scan
     @findings.push(finding)
   }
 
-  @next = combination_after(left, left.size, column_count)
-}
-
-// The first combination after `current` that doesn't begin with its first `prefix_size` columns.
-// Combinations go by size, and then in dictionary order.
-fn combination_after(current: [Int], prefix_size: Int, column_count: Size) -> List<Int> {
-  for at in reverse 0..prefix_size {
-    tail_size = current.size - at
-    if current[at] + tail_size < column_count {
-      return current[..at] + List.filled_by(tail_size, offset => current[at] + 1 + offset)
-    }
-  }
-
-  List.filled_by(current.size + 1, column => column)
+  @next = combinations.combination_after(left, left.size, column_count)
 }
 
 // Whoever picks a key from the findings won't see another there that has just some of its columns.

@@ -86,11 +86,3 @@ test "a wide table of one row takes a step for each size of combination" {
   outcome = search_all(table_of([header, header]), 200, 0)
   expect outcome.found == [([], none, 0)] and outcome.step_count == 201
 }
-
-test combination_after {
-  [], 0, 4     => [0]
-  [0, 1], 2, 4 => [0, 2]
-  [0, 3], 2, 4 => [1, 2]
-  [0, 1], 1, 4 => [1, 2]
-  [2, 3], 2, 4 => [0, 1, 2]
-}
