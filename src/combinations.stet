@@ -14,6 +14,29 @@ pub spec fn is_within(part: [Int], whole: [Int]) -> Bool {
   every column in part { whole.has(column) }
 }
 
+// Includes none of the columns, and all of them.
+pub fn subsets(columns: [Int]) -> List<List<Int>> {
+  claim are_subsets(result, columns)
+
+  var found: List<List<Int>> = [[]]
+  proof only_subset_of_none(found)
+  for at, column in columns {
+    invariant are_subsets(found, columns[..at])
+
+    spec without = found
+    found.append(found.map(subset => subset + [column]))
+    proof subsets_double(without, found, columns[..at + 1])
+  }
+
+  found
+}
+
+pub spec fn are_subsets(found: [[Int]], columns: [Int]) -> Bool {
+  (every part in found { is_within(part, columns) }) and every part: List<Int> {
+    if is_ascending(columns) and is_ascending(part) and is_within(part, columns) { found.has(part) }
+  }
+}
+
 // Combinations go by size, and then in dictionary order.
 pub spec fn precedes(a: [Int], b: [Int]) -> Bool {
   opaque
@@ -172,4 +195,38 @@ pub proof fn a_part_is_smaller(part: [Int], whole: [Int]) {
 
   pigeonhole(part, column => column, whole)
   if part.size == whole.size { same_members_sorted(part, whole, (a, b) => a < b) }
+}
+
+proof fn only_subset_of_none(found: [[Int]]) {
+  require found.size == 1, found[0].is_empty()
+  claim are_subsets(found, [])
+
+  prove every part: List<Int> {
+    if is_within(part, []) { part == found[0] }
+  } by {
+    prove part.first() is none
+  }
+}
+
+proof fn subsets_double(without: [[Int]], found: [[Int]], columns: [Int]) {
+  require not columns.is_empty()
+
+  spec others = columns[..columns.size - 1]
+  spec last = columns[columns.size - 1]
+
+  require are_subsets(without, others), found == without + without.map(subset => subset + [last])
+
+  claim are_subsets(found, columns)
+
+  prove every part: List<Int> {
+    if is_ascending(columns) and is_ascending(part) and is_within(part, columns) { found.has(part) }
+  } by {
+    if part.last() == last {
+      rest = part[..part.size - 1]
+      prove is_within(rest, others) and is_ascending(rest) and without.has(rest)
+      prove part == rest + [last]
+    } else {
+      prove is_within(part, others)
+    }
+  }
 }

@@ -58,7 +58,7 @@ spec fn has_same_text(table: Table, column: Int, a: Int, b: Int) -> Bool {
   table.columns.get(column) is some(cells) and cells.text_at(a) == cells.text_at(b)
 }
 
-spec fn is_smaller(part: [Int], whole: [Int]) -> Bool {
+pub spec fn is_smaller(part: [Int], whole: [Int]) -> Bool {
   (every column in part { whole.has(column) }) and any column in whole { not part.has(column) }
 }
 

@@ -82,6 +82,25 @@ pub spec fn Candidate.survives(self, table: Table, tolerance: Tolerance, left: [
     }
 }
 
+pub spec fn are_survivors(
+  survivors: [Survivor],
+  candidates: [Candidate],
+  table: Table,
+  tolerance: Tolerance,
+  left: [Int],
+) -> Bool {
+  (every each in candidates {
+    if each.survives(table, tolerance, left) {
+      any found in survivors { found.right == each.right }
+    }
+  })
+    and every found in survivors {
+      found.offender_count == fewest(table, left, found.right) and any each in candidates {
+        each.right == found.right and each.survives(table, tolerance, left)
+      }
+    }
+}
+
 // Returns the candidates that hold or nearly hold.
 pub fn Scanner.scan(
   edit self,
@@ -93,17 +112,7 @@ pub fn Scanner.scan(
   claim @is_for(table, old @tolerance)
 
   // The sample loses no candidate, and the counts are exact.
-  claim every each in old candidates {
-    if each.survives(table, @tolerance, left) {
-      any found in result { found.right == each.right }
-    }
-  }
-
-  claim every found in result {
-    found.offender_count == fewest(table, left, found.right) and any each in old candidates {
-      each.right == found.right and each.survives(table, @tolerance, left)
-    }
-  }
+  claim are_survivors(result, candidates, table, @tolerance, left)
 
   // The columns with the most values go first, since they leave the fewest rows.
   order = left.sorted_by(column => -table.columns[column].values.size)
