@@ -3,7 +3,7 @@
 // same tables from start to end. A file is only ever replaced whole.
 import io
 import ./progress { Fingerprints, Progress, Saved }
-import ./table_file { TableFile }
+import ./table_file { TableFile, Versions, reads_agree }
 import ./tables { Table }
 
 // A table's name is its file's name. Names that begin with a dot are left to unfinished saves.
@@ -63,6 +63,9 @@ pub fn Database.fingerprints(self) -> Fingerprints {
 // table. Findings about one version must never be saved or shown as another's.
 pub fn Database.open_unchanged(self, name: TableName, tables: Fingerprints) -> TableFile {
   claim if succeeds { tables.get(name) == result.fingerprint }
+  claim every versions: Versions {
+    if succeeds and reads_agree(versions) { result.is_in(versions) }
+  }
 
   file = @open_table(name)
   if tables.get(name) != file.fingerprint { fail io.error(@table_path(name), :changed) }

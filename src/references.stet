@@ -1,5 +1,5 @@
 // Finds the columns whose values all appear in another column, by merging sorted value lists.
-import ./table_file { TableFile }
+import ./table_file { TableFile, Versions, reads_agree }
 import ./tables { Column, Table }
 import ./tolerance { Tolerance, allowance, share }
 
@@ -62,18 +62,19 @@ spec fn links(found: [Reference], column: Int, target: Int) -> Bool {
   }
 }
 
-// `targets` has the values of each of the table's columns that may be referred to, and no others.
-pub spec fn are_the_targets(targets: [Target], table: Table, tolerance: Tolerance) -> Bool {
-  (every target in targets {
-    table.columns.get(target.column) is some(column)
+// `targets` has the values of each of the columns that may be referred to, and no others.
+pub spec fn are_the_targets(targets: [Target], columns: [Column], tolerance: Tolerance) -> Bool {
+  are_right = every target in targets {
+    columns.get(target.column) is some(column)
       and target.values == column.values
       and is_target(column, tolerance)
-  })
-    and every at, column in table.columns {
-      if is_target(column, tolerance) {
-        any target in targets { target.column == at }
-      }
+  }
+
+  are_right and every at, column in columns {
+    if is_target(column, tolerance) {
+      any target in targets { target.column == at }
     }
+  }
 }
 
 // Whoever declares a reference that holds as a foreign key will have no row refused.
@@ -100,8 +101,20 @@ pub fn repeat_count(file: TableFile, column: Int) -> Size {
 // Reads only the columns whose values are all different, or nearly so. Otherwise, one repeated id
 // would hide every reference to its table.
 pub fn read_targets(file: TableFile, tolerance: Tolerance) -> List<Target> {
+  claim every versions: Versions {
+    if succeeds and file.is_in(versions) and reads_agree(versions) {
+      are_the_targets(result, versions[file.fingerprint].columns, tolerance)
+    }
+  }
+
   var targets = List<Target>()
   for column, summary in file.summaries() {
+    invariant every versions: Versions {
+      if file.is_in(versions) and reads_agree(versions) {
+        are_the_targets(targets, versions[file.fingerprint].columns[..column], tolerance)
+      }
+    }
+
     limit = allowance(tolerance, file.row_count() - summary.missing_count)
     if summary.value_count > 0 and repeat_count(file, column) <= limit {
       cells = file.read_column(column)
@@ -158,7 +171,8 @@ pub fn find(
 ) -> List<Reference> {
   claim every to: Table {
     every tolerance: Tolerance {
-      if are_the_sources(sources, table, tolerance) and are_the_targets(targets, to, tolerance) {
+      if are_the_sources(sources, table, tolerance)
+          and are_the_targets(targets, to.columns, tolerance) {
         are_the_references(result, table, to, is_same_table, tolerance)
       }
     }

@@ -26,7 +26,46 @@ pub type TableFile {
   pub readonly fingerprint: Digest,
 }
 
+// For claims, the table that each fingerprint stands for.
+pub type Versions = Map<Digest, Table>
+
+// Every header and column that has been read is part of the table that its fingerprint stands for.
+// That takes SHA-256 to have no collisions, which can't be proved, so claims have it as a
+// condition.
+pub spec fn reads_agree(versions: Versions) -> Bool {
+  (every open(_) returned file { file.is_in(versions) })
+    and every TableFile.read_column(file, index) returned column {
+      versions.get(file.fingerprint) is some(table) and table.columns.get(index) == column
+    }
+}
+
+pub spec fn TableFile.is_in(self, versions: Versions) -> Bool {
+  versions.get(@fingerprint) is some(table) and @header.describes(table)
+}
+
+spec fn Header.describes(self, table: Table) -> Bool {
+  @row_count == table.row_count
+    and @blocks.size == table.columns.size
+    and every at, block in @blocks { block.column.describes(table.columns[at]) }
+}
+
+pub spec fn ColumnSummary.describes(self, column: Column) -> Bool {
+  @name == column.name
+    and @value_count == column.values.size
+    and @missing_count == column.codes.size - column.present_count()
+}
+
 pub fn save(path: Path, table: Table) {
+  (header, blocks) = encode(table)
+  io.save_with(path, add => {
+    add(envelope.wrap(label, bytes.encode(header)))
+    for block in blocks { add(block) }
+  })
+}
+
+fn encode(table: Table) -> (Header, List<List<u8>>) {
+  claim result.0.describes(table)
+
   var header = Header { row_count: table.row_count, blocks: [] }, encoded = List<List<u8>>()
   for column in table.columns {
     block = bytes.encode(column)
@@ -40,10 +79,7 @@ pub fn save(path: Path, table: Table) {
     encoded.push(block)
   }
 
-  io.save_with(path, add => {
-    add(envelope.wrap(label, bytes.encode(header)))
-    for block in encoded { add(block) }
-  })
+  (header, encoded)
 }
 
 // Reads just the header.
@@ -70,6 +106,15 @@ pub fn TableFile.summaries(self) -> List<ColumnSummary> {
 }
 
 pub fn TableFile.read_column(self, index: Int) -> Column {
+  // A column only comes from bytes that have the checksum which the fingerprint covers.
+  claim if succeeds {
+    any io.File.read_exact returned some(found) {
+      @header.blocks.get(index) is some(stated)
+        and sha256.sha256(found) == stated.digest
+        and bytes.try_decode<Column>(found) == result
+    }
+  }
+
   block = @header.blocks[index]
   start = @header_size + @header.blocks[..index].sum(earlier => earlier.size)
   encoded = @file.read_exact(start, block.size) else fail @damaged()
@@ -78,8 +123,24 @@ pub fn TableFile.read_column(self, index: Int) -> Column {
 }
 
 pub fn TableFile.read_table(self) -> Table {
+  claim every versions: Versions {
+    if succeeds and @is_in(versions) and reads_agree(versions) {
+      versions.get(@fingerprint) == result
+    }
+  }
+
   row_count = @row_count()
-  columns = List.filled_by(@header.blocks.size, index => @read_column(index))
+  var columns = List<Column>()
+  for index in 0..@header.blocks.size {
+    invariant columns.size == index and every versions: Versions {
+      if @is_in(versions) and reads_agree(versions) {
+        columns.is_prefix_of(versions[@fingerprint].columns)
+      }
+    }
+
+    columns.push(@read_column(index))
+  }
+
   if row_count > tables.max_rows or columns.any(column => column.codes.size != row_count) {
     fail @damaged()
   }
