@@ -80,6 +80,11 @@ pub fn Database.lock_findings(self) -> io.Lock {
 
 pub fn Database.load_findings(self, name: TableName, tables: Fingerprints) -> Saved {
   claim if succeeds and result is :current(found) { progress.is_current(found, name, tables) }
+  claim every versions: Versions {
+    if succeeds and progress.is_disk_faithful(versions) and result is :current(found) {
+      found.is_right(name, versions)
+    }
+  }
 
   saved = io.read(@findings_path(name)) catch io.Error { reason: :missing, .. } { return :nothing }
   progress.decode(saved, name, tables)

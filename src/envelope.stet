@@ -26,6 +26,11 @@ pub fn unwrap(label: Str, wrapped: [u8]) -> [u8]? {
   if wrapped[16..prefix_size] == sha256.sha256(contents) { contents } else { none }
 }
 
+pub proof fn contents_come_back(label: Str, contents: [u8]) {
+  require label.size == 8
+  claim unwrap(label, wrap(label, contents)) == contents
+}
+
 test "contents come back, unless any byte was changed, cut off or added" (contents: List<u8>) {
   wrapped = wrap("test0001", contents)
   expect unwrap("test0001", wrapped) == contents

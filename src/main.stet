@@ -10,11 +10,28 @@ import ./dumps
 import ./profiler
 import ./progress { MaxColumns, Settings }
 import ./report
-import ./table_file
+import ./table_file { Versions }
 import ./tables { Table }
 import ./tolerance { Tolerance }
 
 const unfinished_exit_code: u8 = 3
+
+// Whenever a profile saves, and so wherever it's killed, the findings are right for the tables
+// whose fingerprints they carry.
+claim before database.Database.save_findings(_, name, findings) {
+  every versions: Versions {
+    if progress.is_disk_faithful(versions) { findings.is_right(name, versions) }
+  }
+}
+
+claim never uses files except [
+  files.read,
+  io.lock,
+  io.make_folders,
+  table_file.save,
+  database.drop_table,
+  database.Database.save_findings,
+]
 
 // Finds the keys, dependent columns and references in an undocumented database.
 type Command =

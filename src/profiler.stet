@@ -1,9 +1,10 @@
 // Profiles each table in turn, from where the last run stopped, and saves its progress as it goes.
 import ./database { Database, TableName }
-import ./progress { Fingerprints, Links, Progress, Settings }
+import ./progress { Fingerprints, Links, Progress, Settings, is_disk_faithful }
 import ./references { Source, Target }
 import ./scanner { Scanner, Work }
 import ./search { Knowledge }
+import ./table_file { Versions }
 import ./tables { Table }
 
 type Profiler {
@@ -16,15 +17,50 @@ type Profiler {
   targets: Map<Text, List<Target>> = Map(),
 }
 
+// The targets that are kept are those of the tables that have this run's fingerprints.
+spec fn Profiler.has_right_targets(self, versions: Versions) -> Bool {
+  every name, targets in @targets {
+    @tables.get(name) is some(fingerprint)
+      and versions.get(fingerprint) is some(table)
+      and references.are_the_targets(targets, table.columns, @settings.tolerance)
+  }
+}
+
+// `table` is the one that `progress` is about, and all that's known so far is right.
+spec fn Profiler.is_on_track(
+  self,
+  name: Str,
+  table: Table,
+  progress: Progress,
+  versions: Versions,
+) -> Bool {
+  @has_right_targets(versions)
+    and progress.settings == @settings
+    and versions.get(progress.fingerprint) == table
+    and progress.is_right(name, versions)
+}
+
 pub fn profile(folder: Path, settings: Settings, save_every: Duration) {
   db = database.open_to_read(folder)
   _turn = db.lock_findings()
   tables = db.fingerprints()
   var profiler = Profiler { db, tables, settings, save_every, saved_at: Clock.monotonic() }
-  for name in tables.keys() { profiler.profile_table(TableName(name)) }
+  for name in tables.keys() {
+    invariant every versions: Versions {
+      if is_disk_faithful(versions) { profiler.has_right_targets(versions) }
+    }
+
+    profiler.profile_table(TableName(name))
+  }
 }
 
 fn Profiler.profile_table(edit self, name: TableName) {
+  claim every versions: Versions {
+    if succeeds and is_disk_faithful(versions) and (old self).has_right_targets(versions) {
+      @has_right_targets(versions)
+    }
+  }
+
   table = @db.open_unchanged(name, @tables).read_table()
   var progress = @resume(name)
   work = @search_rules(name, table, edit progress)
@@ -38,7 +74,17 @@ fn Profiler.profile_table(edit self, name: TableName) {
 }
 
 fn Profiler.resume(self, name: TableName) -> Progress {
-  claim if succeeds { progress.is_current(result, name, @tables) }
+  claim if succeeds {
+    progress.is_current(result, name, @tables) and result.settings == @settings
+  }
+
+  claim every versions: Versions {
+    if succeeds and is_disk_faithful(versions) and versions.has(result.fingerprint) {
+      result.is_right(name, versions)
+    }
+  } by {
+    search.a_new_search_is_right(versions[result.fingerprint], @settings.tolerance)
+  }
 
   fresh = Progress { fingerprint: @tables[name], settings: @settings }
   reason = match @db.load_findings(name, @tables) {
@@ -62,10 +108,25 @@ fn Profiler.search_rules(
   table: Table,
   edit progress: Progress,
 ) -> Work {
+  claim every versions: Versions {
+    if succeeds
+        and is_disk_faithful(versions)
+        and (old self).is_on_track(name, table, old progress, versions) {
+      @is_on_track(name, table, progress, versions)
+    }
+  }
+
   if progress.is_search_finished(table.columns.size) { return Work {} }
 
   var knowledge = Knowledge(progress.search.findings), scanner = Scanner(table, @settings.tolerance)
   while not progress.is_search_finished(table.columns.size) {
+    invariant every versions: Versions {
+      if is_disk_faithful(versions)
+          and (old self).is_on_track(name, table, old progress, versions) {
+        @is_on_track(name, table, progress, versions)
+      }
+    }
+
     progress.search.step(table, edit knowledge, edit scanner)
     @save_if_due(name, progress)
   }
@@ -80,11 +141,26 @@ fn Profiler.search_references(
   table: Table,
   edit progress: Progress,
 ) -> Size {
+  claim every versions: Versions {
+    if succeeds
+        and is_disk_faithful(versions)
+        and (old self).is_on_track(name, table, old progress, versions) {
+      @is_on_track(name, table, progress, versions)
+    }
+  }
+
   unsearched = progress.unsearched_tables(@tables)
   if unsearched.is_empty() { return 0 }
 
   sources = table.columns.map(column => Source(column, @settings.tolerance))
   for other in unsearched {
+    invariant every versions: Versions {
+      if is_disk_faithful(versions)
+          and (old self).is_on_track(name, table, old progress, versions) {
+        @is_on_track(name, table, progress, versions)
+      }
+    }
+
     if not @targets.has(other) {
       @targets[other] =
         references.read_targets(@db.open_unchanged(TableName(other), @tables), @settings.tolerance)

@@ -3,6 +3,7 @@ import bytes { Bytes }
 import ./envelope { Digest }
 import ./references { Reference }
 import ./search { Search }
+import ./table_file { Versions }
 import ./tolerance { Tolerance }
 
 const label = "KSFINDS1"
@@ -26,6 +27,30 @@ pub data Progress {
 
 pub Progress is Bytes { is_saved = true }
 
+// The findings for the table `name` are what a check of every row would give, as far as they go,
+// for the tables whose fingerprints they carry.
+pub spec fn Progress.is_right(self, name: Str, versions: Versions) -> Bool {
+  versions.get(@fingerprint) is some(table)
+    and @search.is_right(table, @settings.tolerance)
+    and every target, links in @links {
+      versions.get(links.fingerprint) is some(to)
+        and references.are_the_references(
+          links.references,
+          table,
+          to,
+          target == name,
+          @settings.tolerance,
+        )
+    }
+}
+
+// What the claims about a whole run take for granted: that tables were read as they were stored,
+// and that any findings which were read had been saved by a run that kept those claims.
+pub spec fn is_disk_faithful(versions: Versions) -> Bool {
+  table_file.reads_agree(versions)
+    and every keep_current(saved, name, _) returned _ { saved.is_right(name, versions) }
+}
+
 pub type Saved = nothing | damaged | outdated | current(Progress)
 
 pub fn Progress.encode(self) -> List<u8> { envelope.wrap(label, bytes.encode(self)) }
@@ -33,10 +58,20 @@ pub fn Progress.encode(self) -> List<u8> { envelope.wrap(label, bytes.encode(sel
 // Reads what was saved for the table `name`, without whatever a change has put in doubt.
 pub fn decode(saved: [u8], name: Str, tables: Fingerprints) -> Saved {
   claim if result is :current(progress) { is_current(progress, name, tables) }
+  claim every versions: Versions {
+    if is_disk_faithful(versions) and result is :current(progress) {
+      progress.is_right(name, versions)
+    }
+  }
 
   contents = envelope.unwrap(label, saved) else return :damaged
   progress = bytes.try_decode<Progress>(contents) else return :damaged
   keep_current(progress, name, tables)
+}
+
+pub proof fn findings_read_back(progress: Progress, name: Str, tables: Fingerprints) {
+  require is_current(progress, name, tables)
+  claim decode(progress.encode(), name, tables) is :current(read) and read == progress
 }
 
 // Every table that the findings are about is as it was when they were found.
@@ -47,6 +82,11 @@ pub spec fn is_current(progress: Progress, name: Str, tables: Fingerprints) -> B
 
 fn keep_current(take progress: Progress, name: Str, tables: Fingerprints) -> Saved {
   claim if result is :current(kept) { is_current(kept, name, tables) }
+  claim every versions: Versions {
+    if progress.is_right(name, versions) and result is :current(kept) {
+      kept.is_right(name, versions)
+    }
+  }
 
   // Nothing is discarded without cause.
   claim if tables.get(name) == old progress.fingerprint {

@@ -46,6 +46,7 @@ pub spec fn are_the_references(
   is_same_table: Bool,
   tolerance: Tolerance,
 ) -> Bool {
+  opaque
   (every reference in found { reference.is_exact(from, to) })
     and every column in 0..from.columns.size {
       every target in 0..to.columns.size {
