@@ -10,6 +10,7 @@ import ./dumps
 import ./profiler
 import ./progress { MaxColumns, Settings }
 import ./report
+import ./report_rules
 import ./table_file { Versions }
 import ./tables { Table }
 import ./tolerance { Tolerance }
@@ -21,6 +22,28 @@ const unfinished_exit_code: u8 = 3
 claim before database.Database.save_findings(_, name, findings) {
   every versions: Versions {
     if progress.is_disk_faithful(versions) { findings.is_right(name, versions) }
+  }
+}
+
+// The keys and dependencies that a report lists hold in the table that it has just read. Once the
+// search is finished, none is left out.
+claim before report.print_section(section, lines) {
+  last table_file.TableFile.read_table returned table
+    and last database.Database.load_findings returned :current(found)
+    and every versions: Versions {
+      if progress.is_disk_faithful(versions) and section is :keys | :dependencies {
+        report.all_hold(lines, table, section is :keys)
+          and if found.is_search_finished(table.columns.size) {
+            report.omit_none(lines, table, found.settings, section is :keys)
+          }
+      }
+    }
+}
+
+// A near miss is shown with the fewest rows that would have to go.
+claim before report_rules.near_miss_lines(table, finding, _) {
+  every versions: Versions {
+    if progress.is_disk_faithful(versions) { finding.is_exact(table) }
   }
 }
 

@@ -41,6 +41,12 @@ spec fn Profiler.is_on_track(
 }
 
 pub fn profile(folder: Path, settings: Settings, save_every: Duration) {
+  claim before Database.save_findings(_, owner, findings) {
+    every versions: Versions {
+      if is_disk_faithful(versions) { findings.is_right(owner, versions) }
+    }
+  }
+
   db = database.open_to_read(folder)
   _turn = db.lock_findings()
   tables = db.fingerprints()
@@ -55,6 +61,14 @@ pub fn profile(folder: Path, settings: Settings, save_every: Duration) {
 }
 
 fn Profiler.profile_table(edit self, name: TableName) {
+  claim before Database.save_findings(_, owner, findings) {
+    every versions: Versions {
+      if is_disk_faithful(versions) and (old self).has_right_targets(versions) {
+        findings.is_right(owner, versions)
+      }
+    }
+  }
+
   claim every versions: Versions {
     if succeeds and is_disk_faithful(versions) and (old self).has_right_targets(versions) {
       @has_right_targets(versions)
@@ -108,6 +122,15 @@ fn Profiler.search_rules(
   table: Table,
   edit progress: Progress,
 ) -> Work {
+  claim before Database.save_findings(_, owner, findings) {
+    every versions: Versions {
+      if is_disk_faithful(versions)
+          and (old self).is_on_track(name, table, old progress, versions) {
+        findings.is_right(owner, versions)
+      }
+    }
+  }
+
   claim every versions: Versions {
     if succeeds
         and is_disk_faithful(versions)
@@ -141,6 +164,15 @@ fn Profiler.search_references(
   table: Table,
   edit progress: Progress,
 ) -> Size {
+  claim before Database.save_findings(_, owner, findings) {
+    every versions: Versions {
+      if is_disk_faithful(versions)
+          and (old self).is_on_track(name, table, old progress, versions) {
+        findings.is_right(owner, versions)
+      }
+    }
+  }
+
   claim every versions: Versions {
     if succeeds
         and is_disk_faithful(versions)

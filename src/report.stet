@@ -1,14 +1,55 @@
 // Prints the saved findings. It never searches, so it can run beside a profile, or after a kill.
 import ./database { Database, TableName }
 import ./display
-import ./progress { Fingerprints, Progress }
+import ./mending
+import ./progress { Fingerprints, Progress, Settings }
 import ./report_references
 import ./report_rules
+import ./rules { Rule }
+import ./search
 import ./tables { Table }
+
+pub table Section | title: Str {
+  keys            | "Keys"
+  dependencies    | "Dependent columns"
+  references      | "Likely references"
+  near_misses     | "Near misses"
+  chance          | "Values that fit another column, perhaps by chance"
+}
+
+// Each line states a rule that holds for every two rows and has no spare column.
+pub spec fn all_hold(lines: [Text], table: Table, are_keys: Bool) -> Bool {
+  opaque
+  every line in lines {
+    any rule: Rule {
+      report_rules.states(line, table, rule)
+        and (rule.right is none) == are_keys
+        and rules.is_minimal_rule(table, rule)
+    }
+  }
+}
+
+// There's a line for each rule that holds, if a search with no shortcuts would record it.
+pub spec fn omit_none(lines: [Text], table: Table, settings: Settings, are_keys: Bool) -> Bool {
+  opaque
+  every rule: Rule {
+    if search.is_wanted(table, settings.tolerance, rule.left, rule.right)
+        and rules.holds(table, rule.left, rule.right)
+        and rule.left.size <= settings.max_columns
+        and (rule.right is none) == are_keys {
+      any line in lines { report_rules.states(line, table, rule) }
+    }
+  }
+}
 
 // Lists up to `max_rows` offending rows for each near miss. Returns whether every table's profile
 // is finished.
 pub fn print(folder: Path, max_rows: Size) -> Bool {
+  claim if succeeds and result {
+    (every Database.load_findings returned saved { saved is :current(_) })
+      and every remaining_work returned reason { reason is none }
+  }
+
   db = database.open_to_read(folder)
   tables = db.fingerprints()
   var is_finished = true
@@ -37,6 +78,10 @@ pub fn print(folder: Path, max_rows: Size) -> Bool {
 }
 
 fn remaining_work(table: Table, progress: Progress, tables: Fingerprints) -> Literal? {
+  claim (result is none)
+    == (progress.is_search_finished(table.columns.size)
+      and every name, _ in tables { progress.links.has(name) })
+
   if not progress.is_search_finished(table.columns.size) { return "there may be more rules" }
   if not progress.unsearched_tables(tables).is_empty() { return "there may be more references" }
   none
@@ -55,23 +100,58 @@ fn print_findings(
 
   // An earlier profile may have gone further than the last one was asked to.
   findings = progress.search.findings.filter(finding => finding.rule.left.size <= max_columns)
-  print_section("Keys", report_rules.keys(table, findings))
-  print_section("Dependent columns", report_rules.dependencies(table, findings))
+  keys = report_rules.holding(table, findings, are_keys: true)
+  dependencies = report_rules.holding(table, findings, are_keys: false)
+  proof if progress.search.is_right(table, progress.settings.tolerance) {
+    search.right_findings_hold(progress.search, table, progress.settings.tolerance)
+    lines_are_right(keys, table, progress, true)
+    lines_are_right(dependencies, table, progress, false)
+  }
+
+  print_section(:keys, keys)
+  print_section(:dependencies, dependencies)
 
   references = report_references.lines(db, tables, table, progress, max_rows)
-  print_section("Likely references", references.likely)
+  print_section(:references, references.likely)
   print_section(
-    "Near misses",
+    :near_misses,
     references.nearly_likely + report_rules.near_misses(table, findings, max_rows),
   )
-  print_section(
-    "Values that fit another column, perhaps by chance",
-    references.possible + references.nearly_possible,
-  )
+  print_section(:chance, references.possible + references.nearly_possible)
 }
 
-fn print_section(title: Str, lines: [Text]) {
+fn print_section(section: Section, lines: [Text]) {
   if lines.is_empty() { return }
-  Console.print("  {title}")
+  Console.print("  {section.title}")
   for line in lines { Console.print("    {line}") }
+}
+
+proof fn lines_are_right(lines: [Text], table: Table, progress: Progress, are_keys: Bool) {
+  spec settings = progress.settings
+  spec findings =
+    progress.search.findings.filter(finding => finding.rule.left.size <= settings.max_columns)
+
+  require progress.search.is_right(table, settings.tolerance)
+  require report_rules.state_holding(lines, table, findings, are_keys)
+
+  claim all_hold(lines, table, are_keys)
+  claim if progress.is_search_finished(table.columns.size) {
+    omit_none(lines, table, settings, are_keys)
+  }
+
+  search.right_findings_hold(progress.search, table, settings.tolerance)
+  unfold progress.search.is_right(table, settings.tolerance)
+  unfold all_hold(lines, table, are_keys)
+  unfold omit_none(lines, table, settings, are_keys)
+  prove every rule: Rule {
+    if progress.is_search_finished(table.columns.size)
+        and search.is_wanted(table, settings.tolerance, rule.left, rule.right)
+        and rules.holds(table, rule.left, rule.right)
+        and rule.left.size <= settings.max_columns {
+      any finding in findings { finding.rule == rule and finding.offender_count == 0 }
+    }
+  } by {
+    pigeonhole_in_range(rule.left, column => column, 0, table.columns.size)
+    mending.none_if_it_holds(table, rule.left, rule.right)
+  }
 }

@@ -5,37 +5,68 @@ import ./rules { Rule }
 import ./search { Finding, Knowledge }
 import ./tables { Table }
 
-pub fn keys(table: Table, findings: [Finding]) -> List<Text> {
-  holding(table, findings, rule => rule.right is none)
+// The line begins with the words for this rule.
+pub spec fn states(line: Text, table: Table, rule: Rule) -> Bool {
+  opaque
+  statement(table, rule) returns _ and line.starts_with(statement(table, rule))
 }
 
-pub fn dependencies(table: Table, findings: [Finding]) -> List<Text> {
-  holding(table, findings, rule => rule.right is not none)
+// The lines state just the keys, or just the dependencies, that were found to hold.
+pub spec fn state_holding(
+  lines: [Text],
+  table: Table,
+  findings: [Finding],
+  are_keys: Bool,
+) -> Bool {
+  are_found = every line in lines {
+    any finding in findings {
+      is_listed(finding, are_keys) and states(line, table, finding.rule)
+    }
+  }
+
+  are_found and every finding in findings {
+    if is_listed(finding, are_keys) {
+      any line in lines { states(line, table, finding.rule) }
+    }
+  }
+}
+
+fn is_listed(finding: Finding, are_keys: Bool) -> Bool {
+  finding.offender_count == 0 and (finding.rule.right is none) == are_keys
 }
 
 // A few bad rows turn one true rule into many longer ones that hold by chance. So a rule that adds
 // columns to a near miss says so, and comes after the others.
-fn holding(table: Table, findings: [Finding], is_wanted: fn(Rule) -> Bool) -> List<Text> {
+pub fn holding(table: Table, findings: [Finding], are_keys: Bool) -> List<Text> {
+  claim state_holding(result, table, findings, are_keys)
+
   knowledge = Knowledge(findings)
   var firm = List<Text>(), doubtful = List<Text>()
-  for Finding { rule, offender_count } in findings {
-    if offender_count > 0 or not is_wanted(rule) { continue }
+  for at, finding in findings {
+    invariant state_holding(firm + doubtful, table, findings[..at], are_keys)
+
+    if not is_listed(finding, are_keys) { continue }
+    rule = finding.rule
     related = knowledge.within(rule.left)
     near_miss = related.first_where(other => {
       other.offender_count > 0 and (other.rule.right is none or other.rule.right == rule.right)
     })
 
-    line = statement(table, rule) + gaps_in_key(table, rule)
     if near_miss is some(near) {
-      doubtful.push(
-        "{line}, perhaps by chance: see the near miss \"{statement(table, near.rule)}\""
-      )
+      doubt = ", perhaps by chance: see the near miss \"{statement(table, near.rule)}\""
+      doubtful.push(holding_line(table, rule, doubt))
     } else {
-      firm.push(line)
+      firm.push(holding_line(table, rule, ""))
     }
   }
 
   firm + doubtful
+}
+
+fn holding_line(table: Table, rule: Rule, doubt: Str) -> Text {
+  claim states(result, table, rule)
+
+  statement(table, rule) + gaps_in_key(table, rule) + doubt
 }
 
 // SQL won't take such a key as a primary key.
@@ -47,15 +78,26 @@ fn gaps_in_key(table: Table, rule: Rule) -> Text {
 
 pub fn near_misses(table: Table, findings: [Finding], max_rows: Size) -> List<Text> {
   var lines = List<Text>()
-  for Finding { rule, offender_count } in findings {
-    if offender_count == 0 { continue }
-    lines.push("{statement(table, rule)}, except in {offender_count.with_noun("row")}")
-    if max_rows == 0 { continue }
-    found = offenders.of_rule(table, rule)
-    lines.append(display.first_few(found, max_rows, each => offense(table, rule, each)))
+  for finding in findings {
+    if finding.offender_count > 0 { lines.append(near_miss_lines(table, finding, max_rows)) }
   }
 
   lines
+}
+
+fn near_miss_lines(table: Table, finding: Finding, max_rows: Size) -> List<Text> {
+  // If the saved count is right, the rows that are found now are as many.
+  claim every offenders.of_rule(searched, broken) returned rows {
+    searched == table
+      and broken == finding.rule
+      and if finding.is_exact(table) { rows.size == finding.offender_count }
+  }
+
+  Finding { rule, offender_count } = finding
+  heading = "{statement(table, rule)}, except in {offender_count.with_noun("row")}"
+  if max_rows == 0 { return [heading] }
+  found = offenders.of_rule(table, rule)
+  [heading] + display.first_few(found, max_rows, each => offense(table, rule, each))
 }
 
 fn statement(table: Table, rule: Rule) -> Text {

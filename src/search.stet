@@ -80,8 +80,11 @@ pub spec fn Search.is_right(self, table: Table, tolerance: Tolerance) -> Bool {
 }
 
 spec fn Finding.is_right(self, table: Table, tolerance: Tolerance) -> Bool {
-  is_wanted(table, tolerance, @rule.left, @rule.right)
-    and @offender_count == fewest(table, @rule.left, @rule.right)
+  is_wanted(table, tolerance, @rule.left, @rule.right) and @is_exact(table)
+}
+
+pub spec fn Finding.is_exact(self, table: Table) -> Bool {
+  @offender_count == fewest(table, @rule.left, @rule.right)
 }
 
 pub spec fn has_rule(findings: [Finding], left: [Int], right: Int?) -> Bool {
@@ -279,9 +282,7 @@ pub proof fn a_new_search_is_right(table: Table, tolerance: Tolerance) {
 pub proof fn right_findings_hold(search: Search, table: Table, tolerance: Tolerance) {
   require search.is_right(table, tolerance)
   claim is_sound(table, search.findings)
-  claim every finding in search.findings {
-    finding.offender_count == fewest(table, finding.rule.left, finding.rule.right)
-  }
+  claim every finding in search.findings { finding.is_exact(table) }
 
   unfold search.is_right(table, tolerance)
   prove every finding in search.findings {
