@@ -10,6 +10,7 @@ import ./dumps
 import ./profiler
 import ./progress { MaxColumns, Settings }
 import ./report
+import ./report_references
 import ./report_rules
 import ./table_file { Versions }
 import ./tables { Table }
@@ -45,6 +46,16 @@ claim before report_rules.near_miss_lines(table, finding, _) {
   every versions: Versions {
     if progress.is_disk_faithful(versions) { finding.is_exact(table) }
   }
+}
+
+// A reference is only shown as holding if no row breaks it, in the target whose file was just
+// opened.
+claim before report_references.Lines.add_holding(_, table, _, file, reference) {
+  reference.offender_count == 0 and report_references.is_exact_now(reference, table, file)
+}
+
+claim before report_references.Lines.add_near_miss(_, table, _, file, reference, _) {
+  reference.offender_count > 0 and report_references.is_exact_now(reference, table, file)
 }
 
 claim never uses files except [

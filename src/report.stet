@@ -117,7 +117,7 @@ fn print_findings(
     :near_misses,
     references.nearly_likely + report_rules.near_misses(table, findings, max_rows),
   )
-  print_section(:chance, references.possible + references.nearly_possible)
+  print_section(:chance, references.possible(table) + references.nearly_possible)
 }
 
 fn print_section(section: Section, lines: [Text]) {

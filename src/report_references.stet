@@ -3,17 +3,30 @@ import ./database { Database, TableName }
 import ./display
 import ./likelihood { TargetFacts }
 import ./offenders
-import ./progress { Fingerprints, Progress }
+import ./progress { Fingerprints, Progress, is_disk_faithful }
 import ./references { Reference }
-import ./table_file { TableFile }
+import ./table_file { TableFile, Versions, reads_agree }
 import ./tables { Table }
 
 // The references that may be chance are kept apart, or they would bury the likely ones.
-pub data Lines {
-  likely: List<Text> = [],
-  possible: List<Text> = [],
-  nearly_likely: List<Text> = [],
-  nearly_possible: List<Text> = [],
+pub type Lines {
+  pub readonly likely: List<Text> = [],
+  pub readonly nearly_likely: List<Text> = [],
+  pub readonly nearly_possible: List<Text> = [],
+  // For each column, the targets that have all its values, but perhaps by chance.
+  chance_targets: List<List<Text>>,
+}
+  claim every method except [add_holding] {
+    @likely == old @likely and @chance_targets == old @chance_targets
+  }
+
+// The reference's count is exact for `table` and the table in `file`.
+pub spec fn is_exact_now(reference: Reference, table: Table, file: TableFile) -> Bool {
+  every versions: Versions {
+    if is_disk_faithful(versions) {
+      versions.get(file.fingerprint) is some(to) and reference.is_exact(table, to)
+    }
+  }
 }
 
 pub fn lines(
@@ -23,44 +36,71 @@ pub fn lines(
   progress: Progress,
   max_rows: Size,
 ) -> Lines {
-  var lines = Lines {}, chance_targets = table.columns.map(_ => List<Text>())
+  var lines = Lines { chance_targets: table.columns.map(_ => List<Text>()) }
   for name in progress.links.keys().sorted() {
     found = progress.links[name].references
     if found.is_empty() { continue }
     file = db.open_unchanged(TableName(name), tables)
     for reference in found {
-      column = table.columns[reference.column]
-      summary = file.summary(reference.target_column)
-      facts = TargetFacts {
-        table_name: name,
-        column_name: summary.name,
-        value_count: summary.value_count,
-      }
-
-      is_likely = likelihood.is_likely(column, facts)
-      target = target_text(name, file, reference.target_column)
-      verb = if is_likely { "refers to" } else { "fits" }
-      statement = "{display.text(column.name)} {verb} {target}"
-
-      if reference.offender_count > 0 {
-        edit section = if is_likely { lines.nearly_likely } else { lines.nearly_possible }
-        section.push("{statement}, except in {reference.offender_count.with_noun("row")}")
-        section.append(offending_rows(table, file, reference, max_rows))
-      } else if is_likely {
-        lines.likely.push(statement)
+      if reference.offender_count == 0 {
+        lines.add_holding(table, name, file, reference)
       } else {
-        chance_targets[reference.column].push(target)
+        lines.add_near_miss(table, name, file, reference, max_rows)
       }
     }
   }
 
-  // A column of small numbers may fit every table, so it gets one line for them all.
-  for column, targets in chance_targets {
+  lines
+}
+
+fn Lines.add_holding(edit self, table: Table, name: Str, file: TableFile, reference: Reference) {
+  if is_likely(table, name, file, reference) {
+    @likely.push(statement(table, "refers to", name, file, reference))
+  } else {
+    @chance_targets[reference.column].push(target_text(name, file, reference.target_column))
+  }
+}
+
+fn Lines.add_near_miss(
+  edit self,
+  table: Table,
+  name: Str,
+  file: TableFile,
+  reference: Reference,
+  max_rows: Size,
+) {
+  likely = is_likely(table, name, file, reference)
+  said = statement(table, if likely { "refers to" } else { "fits" }, name, file, reference)
+  edit section = if likely { @nearly_likely } else { @nearly_possible }
+  section.push("{said}, except in {reference.offender_count.with_noun("row")}")
+  section.append(offending_rows(table, file, reference, max_rows))
+}
+
+// A column of small numbers may fit every table, so it gets one line for them all.
+pub fn Lines.possible(self, table: Table) -> List<Text> {
+  var lines = List<Text>()
+  for column, targets in @chance_targets {
     if targets.is_empty() { continue }
-    lines.possible.push("{display.text(table.columns[column].name)} fits {targets.join(", ")}")
+    lines.push("{display.text(table.columns[column].name)} fits {targets.join(", ")}")
   }
 
   lines
+}
+
+fn is_likely(table: Table, name: Str, file: TableFile, reference: Reference) -> Bool {
+  summary = file.summary(reference.target_column)
+  facts = TargetFacts {
+    table_name: name,
+    column_name: summary.name,
+    value_count: summary.value_count,
+  }
+
+  likelihood.is_likely(table.columns[reference.column], facts)
+}
+
+fn statement(table: Table, verb: Str, name: Str, file: TableFile, reference: Reference) -> Text {
+  column = display.text(table.columns[reference.column].name)
+  "{column} {verb} {target_text(name, file, reference.target_column)}"
 }
 
 fn target_text(table_name: Str, file: TableFile, column: Int) -> Text {
@@ -75,6 +115,21 @@ fn offending_rows(
   reference: Reference,
   max_rows: Size,
 ) -> List<Text> {
+  // The rows that are found now are the ones that the profile counted.
+  claim every offenders.of_reference returned rows {
+    every versions: Versions {
+      if reads_agree(versions)
+          and versions.get(file.fingerprint) is some(to)
+          and reference.is_exact(table, to) {
+        rows.size == reference.offender_count
+          and rows == references.stray_rows(
+            table.columns[reference.column],
+            to.columns[reference.target_column],
+          )
+      }
+    }
+  }
+
   if max_rows == 0 { return [] }
   column = table.columns[reference.column]
   rows = offenders.of_reference(column, file.read_column(reference.target_column))

@@ -8,7 +8,8 @@ import ./tables { Table }
 // The line begins with the words for this rule.
 pub spec fn states(line: Text, table: Table, rule: Rule) -> Bool {
   opaque
-  statement(table, rule) returns _ and line.starts_with(statement(table, rule))
+  statement(table, rule) returns _
+    and if statement(table, rule) returns words { line.starts_with(words) }
 }
 
 // The lines state just the keys, or just the dependencies, that were found to hold.
