@@ -1,5 +1,8 @@
 // These tests run the real main on a simulated machine.
 import server/scenarios { CommandResult, check_all_or_nothing, check_concurrent, run_command }
+import ./facts
+import ./model { Percent }
+import ./samples { RowCount, random_table }
 
 const people = "id,name\n1,Ann\n2,\n3,Ann\n"
 const other_people = "id,name\n1,Ann\n1,Bo\n"
@@ -193,6 +196,10 @@ test "the report has references, and drops them when their target changes" with 
       Table stores
       """)
 
+    without_rows = output_of("report db --rows 0")
+    expect without_rows.contains("fits orders(id), except in 1 row\n")
+      and not without_rows.contains("no match")
+
     _ = output_of("import db stores", input: "code\nwest\n")
     stale = run_command("report db")
     expect stale.exit_code == 3 and stale.stdout.contains("there may be more references")
@@ -229,6 +236,43 @@ test "a table of no rows or one has no rules to show" with scenarios {
     expect output_of("report db")
       .ends_with("Keys\n    no column is needed to tell so few rows apart\n")
   })
+}
+
+fn import_random(edit stored: Map<Text, Table>, name: Str, seed: Int, row_count: RowCount) {
+  stored[name] = random_table(seed, row_count)
+  var dump = List<u8>()
+  dumps.write(stored[name], line => dump.extend(line))
+  _ = output_of("import db {name}", input: dump.utf8_lossy())
+}
+
+// The second profile goes further in one table, and finds the other changed.
+fn expect_model_reports(seed: u32, row_count: RowCount, percent: Percent) {
+  scenarios.run(main, autostart: false, () => {
+    var stored = Map<Text, Table>()
+    import_random(edit stored, "kept", seed, row_count)
+    for max_columns in [1, 3] {
+      import_random(edit stored, "changed", Int(seed) + max_columns, RowCount(row_count / 2))
+      _ = output_of("profile db --max-columns {max_columns} --tolerance {percent}")
+      expect facts.in_report(output_of("report db --all-rows"))
+        == facts.expected(stored, max_columns, percent)
+    }
+  })
+}
+
+type FewRows = Int where 0 <= it <= 40
+
+test "the report states just what trying everything finds" (
+  seed: u32,
+  row_count: FewRows,
+  percent: Percent,
+) with scenarios {
+  set_time_limit(120s)
+  expect_model_reports(seed, row_count, percent)
+}
+
+test "it does so for tables that are long enough for samples and near misses" with scenarios {
+  set_time_limit(120s)
+  expect_model_reports(u32(each(0..12)), 200, 8)
 }
 
 const shops = "code,city\nnorth,Lille\nsouth,Nice\n"

@@ -80,3 +80,27 @@ pub fn references(
 fn present_cells(table: Table, column: Int) -> List<Text> {
   List.filled_by(table.row_count, row => cells(table, [column], row)[0]).filter_map(cell => cell)
 }
+
+// The rows that the report should list for a key or a dependency, as NOTES.md describes them.
+pub fn offending_rows(table: Table, left: [Int], right: Int?) -> List<Int> {
+  var found = List<Int>()
+  for _, rows in all_rows(table).group_by(row => cells(table, left, row)) {
+    column = right else {
+      found.extend(rows[1..])
+      continue
+    }
+
+    alike = rows.group_by(row => cells(table, [column], row)).values()
+    for others in alike.sorted_by(each => (-each.size, each[0]))[1..] { found.extend(others) }
+  }
+
+  found.sorted()
+}
+
+pub fn stray_rows(from: Table, column: Int, to: Table, target: Int) -> List<Int> {
+  targets = present_cells(to, target)
+  all_rows(from)
+    .filter(row => cells(from, [column], row)[0] is some(value) and not targets.has(value))
+}
+
+fn all_rows(table: Table) -> List<Int> { List.filled_by(table.row_count, row => row) }
