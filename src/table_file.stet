@@ -84,6 +84,14 @@ fn encode(table: Table) -> (Header, List<List<u8>>) {
 
 // Reads just the header.
 pub fn open(path: Path) -> TableFile {
+  // The fingerprint is the checksum of the bytes that the header was read from.
+  claim if succeeds {
+    any envelope.unwrap returned some(found) {
+      result.fingerprint == sha256.sha256(found)
+        and bytes.try_decode<Header>(found) == result.header
+    }
+  }
+
   file = io.open(path)
   damaged = Damaged { path: file.name }
   prefix = file.read_exact(0, envelope.prefix_size) else fail damaged

@@ -1,5 +1,5 @@
 import system { FakeDisk }
-import ./samples { table_of }
+import ./samples { RowCount, random_table, table_of }
 
 with Fs, Disk, FileInfo, FileControl = FakeDisk.new()
 
@@ -38,6 +38,48 @@ test "damage anywhere in the file is reported" {
     for contents in [changed, copy whole[..at], whole + [0]] {
       io.save("t", contents)
       expect load("t") fails Damaged { path: "t" }
+    }
+  }
+}
+
+// It's written as a Column is, but can hold anything.
+data Unchecked { name: Text = "a", values: List<Text>, codes: List<u32> }
+
+Unchecked is Bytes
+
+// Writes a table of one column, whose checksums are right whatever it holds.
+fn save_unchecked(row_count: Size, column: Unchecked) {
+  encoded = bytes.encode(column)
+  summary = ColumnSummary { name: "a", value_count: column.values.size, missing_count: 0 }
+  block = Block { column: summary, size: encoded.size, digest: sha256.sha256(encoded) }
+  io.save("t", envelope.wrap(label, bytes.encode(Header { row_count, blocks: [block] })) + encoded)
+}
+
+test "a file that makes no sense is damaged, even if its checksums are right" {
+  save_unchecked(2, Unchecked { values: ["x", "y"], codes: [2, 1] })
+  expect load("t") == table_of(["a", "y", "x"])
+
+  save_unchecked(2, Unchecked { values: ["y", "x"], codes: [2, 1] })
+  expect load("t") fails Damaged { path: "t" }
+  save_unchecked(3, Unchecked { values: ["x", "y"], codes: [2, 1] })
+  expect load("t") fails Damaged { path: "t" }
+  io.save("t", envelope.wrap(label, "not a header"))
+  expect load("t") fails Damaged { path: "t" }
+}
+
+// This is what `reads_agree` takes for granted. If real files didn't meet it, the claims that have
+// it as their condition would say nothing.
+test "each header and column that's read is the stored table's" (seed: Int, row_count: RowCount) {
+  table = random_table(seed, row_count)
+  save("t", table)
+  file = open("t")
+  expect file.row_count() == row_count and file.summaries().size == table.columns.size
+  for at, column in table.columns {
+    expect file.read_column(at) == column
+    expect file.summary(at) == ColumnSummary {
+      name: column.name,
+      value_count: column.values.size,
+      missing_count: column.missing_count(),
     }
   }
 }
