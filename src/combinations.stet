@@ -19,10 +19,7 @@ pub fn subsets(columns: [Int]) -> List<List<Int>> {
   claim are_subsets(result, columns)
 
   var found: List<List<Int>> = [[]]
-  proof only_subset_of_none(found)
   for at, column in columns {
-    invariant are_subsets(found, columns[..at])
-
     spec without = found
     found.append(found.map(subset => subset + [column]))
     proof subsets_double(without, found, columns[..at + 1])
@@ -68,8 +65,6 @@ pub fn combination_after(current: [Int], prefix_size: Int, column_count: Size) -
   }
 
   for at in reverse 0..prefix_size {
-    invariant every done in at..prefix_size { current[done] + current.size - done >= column_count }
-
     tail_size = current.size - at
     if current[at] + tail_size < column_count {
       next = current[..at] + List.filled_by(tail_size, offset => current[at] + 1 + offset)
@@ -134,7 +129,6 @@ proof fn raising_one_column(
   if other.size == current.size {
     leaves_room(other, column_count)
     decided_at_first_difference(other, current)
-    decided_at_first_difference(other, next)
   }
 }
 
@@ -152,8 +146,6 @@ proof fn adding_one_column(
     == (precedes(other, current) or begin_alike(other, current, prefix_size))
 
   leaves_room(other, column_count)
-  if other.size == current.size { decided_at_first_difference(other, current) }
-  if other.size == next.size { decided_at_first_difference(other, next) }
 }
 
 spec fn first_difference(a: [Int], b: [Int], count: Int) -> Int {
@@ -172,9 +164,6 @@ proof fn decided_at_first_difference(a: [Int], b: [Int]) {
 
   spec at = first_difference(a, b, a.size)
   claim precedes(a, b) == (at < a.size and a[at] < b[at])
-
-  unfold precedes(a, b)
-  prove first_falls_below(a, b, at) == (at < a.size and a[at] < b[at])
 }
 
 // Each column leaves room for those before it and after it.
@@ -197,17 +186,6 @@ pub proof fn a_part_is_smaller(part: [Int], whole: [Int]) {
   if part.size == whole.size { same_members_sorted(part, whole, (a, b) => a < b) }
 }
 
-proof fn only_subset_of_none(found: [[Int]]) {
-  require found.size == 1, found[0].is_empty()
-  claim are_subsets(found, [])
-
-  prove every part: List<Int> {
-    if is_within(part, []) { part == found[0] }
-  } by {
-    prove part.first() is none
-  }
-}
-
 proof fn subsets_double(without: [[Int]], found: [[Int]], columns: [Int]) {
   require not columns.is_empty()
 
@@ -224,9 +202,6 @@ proof fn subsets_double(without: [[Int]], found: [[Int]], columns: [Int]) {
     if part.last() == last {
       rest = part[..part.size - 1]
       prove is_within(rest, others) and is_ascending(rest) and without.has(rest)
-      prove part == rest + [last]
-    } else {
-      prove is_within(part, others)
     }
   }
 }

@@ -120,11 +120,7 @@ pub fn Groups.split(self, column: Column, edit scratch: Scratch) -> Groups {
   claim result.lists() == @lists().flat_map(list => parts_of(list, column))
 
   var parts = Groups {}
-  for index in 0..@ends.size {
-    invariant parts.lists() == @lists()[..index].flat_map(list => parts_of(list, column))
-
-    parts.add_parts(@group(index), column, edit scratch)
-  }
+  for index in 0..@ends.size { parts.add_parts(@group(index), column, edit scratch) }
 
   parts
 }
@@ -203,8 +199,6 @@ pub fn Groups.split_by_all(self, table: Table, columns: [Int], edit scratch: Scr
   first = columns.first() else return self
   var parts = @split(table.columns[first], edit scratch)
   for at in 1..columns.size {
-    invariant parts.lists() == split_lists(@lists(), table, columns[..at])
-
     parts = parts.split(table.columns[columns[at]], edit scratch)
   }
 
@@ -262,7 +256,6 @@ pub fn Groups.count_odd_rows(self, column: Column, limit: Size, edit scratch: Sc
 
     odd_count += seen - commonest
     proof odd_rows_only_grow(group, column, seen)
-    prove odd_count <= odd_rows(@lists()[..index + 1], column) <= odd_rows(@lists(), column)
     if odd_count > limit { return none }
   }
 

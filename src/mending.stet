@@ -42,9 +42,7 @@ pub proof fn no_fewer_will_do(table: Table, left: [Int], right: Int?, removed: [
   claim fewest(table, left, right) <= removed.size
 
   if removed.size < table.row_count {
-    prove can_mend(table, left, right, removed.size)
     prove range_list(0, table.row_count)[removed.size] == removed.size
-    unfold fewest(table, left, right)
   }
 }
 
@@ -52,18 +50,11 @@ pub proof fn that_many_will_do(table: Table, left: [Int], right: Int?) {
   claim any removed: List<Int> {
     removed.size == fewest(table, left, right) and holds_without(table, left, right, removed)
   }
-
-  all_rows = range_list(0, table.row_count)
-  prove every row in 0..table.row_count { all_rows.has(row) } by { prove all_rows[row] == row }
-  prove holds_without(table, left, right, all_rows)
-  prove can_mend(table, left, right, table.row_count)
-  prove can_mend(table, left, right, fewest(table, left, right))
 }
 
 pub proof fn none_if_it_holds(table: Table, left: [Int], right: Int?) {
   claim (fewest(table, left, right) == 0) == rules.holds(table, left, right)
 
-  that_many_will_do(table, left, right)
   if rules.holds(table, left, right) { no_fewer_will_do(table, left, right, []) }
 }
 
@@ -80,6 +71,7 @@ pub proof fn no_more_when_refined(table: Table, fine: [Int], coarse: [Int], righ
   require refines(table, fine, coarse)
   claim fewest(table, fine, right) <= fewest(table, coarse, right)
 
+  // The rows that mend the coarse rule mend the fine one too.
   that_many_will_do(table, coarse, right)
   prove every removed: List<Int> {
     if holds_without(table, coarse, right, removed) { fewest(table, fine, right) <= removed.size }

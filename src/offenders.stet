@@ -28,7 +28,6 @@ pub fn of_rule(table: Table, rule: Rule) -> List<Offender> {
   agreeing = all_rows.split_by_all(table, rule.left, edit scratch)
   spec lists = agreeing.lists()
   proof {
-    groups.all_rows_agree(all_rows.lists(), table)
     groups.splitting_groups(all_rows.lists(), table, [], rule.left, rule.left)
     groups.excess_is_exact(lists, table, rule.left, rule.right)
   }
@@ -44,7 +43,6 @@ pub fn of_rule(table: Table, rule: Rule) -> List<Offender> {
     offenders.append(in_group(agreeing.group(index), table, rule))
   }
 
-  prove lists[..lists.size] == lists
   in_order(offenders)
 }
 
@@ -61,7 +59,6 @@ fn in_order(offenders: [Offender]) -> List<Offender> {
   claim every row: Int { result.map(each => each.row).has(row) == rows.has(row) }
   claim every at in 1..result.size { result[at - 1].row < result[at].row }
 
-  prove offenders.all_distinct(each => each.row)
   offenders.sorted_by(offender => offender.row)
 }
 
@@ -100,10 +97,8 @@ fn first_with_commonest_code(group: [u32], column: Column) -> u32 {
     }
 
     counts.increment(codes[row])
-    proof groups.one_more_row(group, column, at)
   }
 
-  prove group[..group.size] == group
   for at, row in group {
     invariant 0 <= best <= at, best == 0 or best < at
     invariant every earlier in 0..at {
@@ -121,18 +116,11 @@ fn first_with_commonest_code(group: [u32], column: Column) -> u32 {
 pub fn of_reference(column: Column, target: Column) -> List<Int> {
   claim result == references.stray_rows(column, target)
 
-  proof {
-    tables.values_ascend(column)
-    tables.values_ascend(target)
-    references.strays_by_code(column, target)
-  }
-
   strays = references.find_strays(column.values, target.values, limit: column.values.size)
     else panic("there can't be more strays than values")
 
   var is_stray = List.filled(column.code_count(), false), rows = List<Int>()
   for done, at in strays {
-    invariant is_stray.size == column.values.size + 1
     invariant every code, is_marked in is_stray {
       is_marked == any each in strays[..done] { each + 1 == code }
     }

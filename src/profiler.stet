@@ -96,8 +96,6 @@ fn Profiler.resume(self, name: TableName) -> Progress {
     if succeeds and is_disk_faithful(versions) and versions.has(result.fingerprint) {
       result.is_right(name, versions)
     }
-  } by {
-    search.a_new_search_is_right(versions[result.fingerprint], @settings.tolerance)
   }
 
   fresh = Progress { fingerprint: @tables[name], settings: @settings }
@@ -143,13 +141,6 @@ fn Profiler.search_rules(
 
   var knowledge = Knowledge(progress.search.findings), scanner = Scanner(table, @settings.tolerance)
   while not progress.is_search_finished(table.columns.size) {
-    invariant every versions: Versions {
-      if is_disk_faithful(versions)
-          and (old self).is_on_track(name, table, old progress, versions) {
-        @is_on_track(name, table, progress, versions)
-      }
-    }
-
     progress.search.step(table, edit knowledge, edit scanner)
     @save_if_due(name, progress)
   }

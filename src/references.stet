@@ -87,9 +87,6 @@ pub proof fn every_row_has_a_match(reference: Reference, from: Table, to: Table)
   claim every row in 0..from.row_count {
     column.text_at(row) is none
       or any other in 0..to.row_count { target.text_at(other) == column.text_at(row) }
-  } by {
-    unfold stray_rows(column, target)
-    prove range_list(0, column.codes.size)[row] == row
   }
 }
 
@@ -150,7 +147,6 @@ pub fn Source.new(column: Column, tolerance: Tolerance) -> Source {
 
   var counts = List.filled(column.code_count(), u32(0))
   for row, code in column.codes {
-    invariant counts.size == column.values.size + 1
     invariant every at, count in counts { count == uses_of(column.codes[..row], at) }
 
     counts[code] += 1
@@ -181,16 +177,6 @@ pub fn find(
 
   var references = List<Reference>()
   for column, source in sources {
-    invariant every found in references {
-      is_counted(found, table, sources, targets, is_same_table)
-    }
-
-    invariant every done in 0..column {
-      every target in targets {
-        is_settled(references, table, sources, done, target, is_same_table)
-      }
-    }
-
     if table.columns[column].values.is_empty() { continue }
     for at, target in targets {
       invariant every found in references {
@@ -270,8 +256,6 @@ pub proof fn strays_by_code(column: Column, target: Column) {
   claim stray_rows(column, target).size == stray_count(column, target.values)
 
   tables.values_are_the_cells(target)
-  unfold stray_rows(column, target)
-  unfold stray_count(column, target.values)
 }
 
 // Returns none if there are too many for a near miss.

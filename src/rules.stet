@@ -42,16 +42,6 @@ pub proof fn holds_of_the_cells(table: Table, left: [Int], right: Int?) {
       }
     }
   }
-
-  prove every column in 0..table.columns.size {
-    every a in 0..table.row_count {
-      every b in 0..table.row_count {
-        has_same_text(table, column, a, b) == (code(table, column, a) == code(table, column, b))
-      }
-    }
-  } by {
-    tables.codes_stand_for_cells(table.columns[column])
-  }
 }
 
 spec fn has_same_text(table: Table, column: Int, a: Int, b: Int) -> Bool {

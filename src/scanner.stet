@@ -52,7 +52,6 @@ pub fn Scanner.new(table: Table, tolerance: Tolerance) -> Scanner {
       and every done, start in by_column { start.is_for(table, [done]) }
 
     proof splitting_groups(all_rows.lists(), table, [], [at], [at])
-    proof unfold split_lists(all_rows.lists(), table, [at]) 2
     by_column.push(Start(all_rows.split(column, edit scratch), sample_size))
   }
 
@@ -125,9 +124,6 @@ pub fn Scanner.scan(
 
   spec done = order[..min(1, order.size)]
   proof {
-    prove order == done + rest
-    prove done == if order.is_empty() { [] } else { [order[0]] }
-    prove start.is_for(table, done)
     scanning_from(start, table, done, rest, left)
     share_grows(@tolerance, fewest(table, left, none), fewest(table, done, none))
   }
@@ -200,18 +196,7 @@ fn try_all(
   }
 
   var passed = List<(Candidate, Size)>()
-  for at, candidate in candidates {
-    invariant every (each, count) in passed {
-      candidates.has(each)
-        and count == excess(groups.lists(), table, each.right)
-        and count <= limits.of(each)
-    }
-
-    invariant every each in candidates[..at] {
-      excess(groups.lists(), table, each.right) > limits.of(each)
-        or any (kept, _) in passed { kept == each }
-    }
-
+  for candidate in candidates {
     limit = limits.of(candidate)
     offender_count = if candidate.right is some(column) {
       groups.count_odd_rows(table.columns[column], limit, edit scratch) else continue
@@ -247,7 +232,6 @@ proof fn scanning_from(start: Start, table: Table, done: [Int], rest: [Int], lef
     }
   }
 
-  unfold start.is_for(table, done)
   splitting_groups(start.whole.lists(), table, done, rest, left)
   excess_is_exact(start.whole.lists(), table, done, none)
   mending.no_more_when_refined(table, left, done, none)

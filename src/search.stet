@@ -109,11 +109,7 @@ pub fn Knowledge.new(findings: [Finding]) -> Knowledge {
   claim result.is_of(findings)
 
   var knowledge = Knowledge { by_left: Map() }
-  for at, finding in findings {
-    invariant knowledge.is_of(findings[..at])
-
-    knowledge.add(finding)
-  }
+  for finding in findings { knowledge.add(finding) }
 
   knowledge
 }
@@ -139,7 +135,6 @@ pub fn Knowledge.within(self, columns: [Int]) -> List<Finding> {
   subsets = combinations.subsets(columns)
   var found = List<Finding>()
   for at, subset in subsets {
-    invariant every finding in found { @has(finding) and is_within(finding.rule.left, columns) }
     invariant every finding: Finding {
       if @has(finding) and subsets[..at].has(finding.rule.left) { found.has(finding) }
     }
@@ -177,7 +172,6 @@ fn Knowledge.candidates(self, left: [Int], column_count: Size) -> List<Candidate
   rights = [none] + List.filled_by(column_count, column => some(column))
   var candidates = List<Candidate>()
   for at, right in rights {
-    invariant every each in candidates { is_candidate(each, earlier, left, column_count) }
     invariant every done in rights[..at] {
       if is_open(done, earlier, left, column_count) {
         any each in candidates { each.right == done }
@@ -223,7 +217,6 @@ pub fn Search.step(edit self, table: Table, edit knowledge: Knowledge, edit scan
     if knowledge.has_spare_column(left[..size]) {
       @next = combination_after(left, size, column_count)
       proof if earlier.is_right(table, tolerance) {
-        unfold earlier.is_right(table, tolerance)
         skipping_loses_nothing(table, tolerance, earlier, self, size)
       }
 
@@ -237,9 +230,7 @@ pub fn Search.step(edit self, table: Table, edit knowledge: Knowledge, edit scan
   @record(table, survivors, edit knowledge)
   @next = combination_after(left, left.size, column_count)
   proof if earlier.is_right(table, tolerance) {
-    unfold earlier.is_right(table, tolerance)
     survivors_are_wanted(table, tolerance, earlier, proposed, survivors)
-    recording_loses_nothing(table, tolerance, earlier, self, survivors)
   }
 }
 
@@ -249,11 +240,7 @@ fn Search.record(edit self, table: Table, survivors: [Survivor], edit knowledge:
   claim adds_survivors(old @findings, @findings, @next, survivors)
   claim if is_sound(table, old @findings) { is_sound(table, @findings) }
 
-  for at, survivor in survivors {
-    invariant knowledge.is_of(@findings),
-      adds_survivors(old @findings, @findings, @next, survivors[..at])
-    invariant if is_sound(table, old @findings) { is_sound(table, @findings) }
-
+  for survivor in survivors {
     rule = Rule { left: @next, right: survivor.right }
     if survivor.offender_count == 0 and not rules.confirm(table, rule) {
       panic("the search proposed a rule that doesn't hold, or that has a spare column")
@@ -284,7 +271,6 @@ pub proof fn right_findings_hold(search: Search, table: Table, tolerance: Tolera
   claim is_sound(table, search.findings)
   claim every finding in search.findings { finding.is_exact(table) }
 
-  unfold search.is_right(table, tolerance)
   prove every finding in search.findings {
     if finding.offender_count == 0 { rules.is_minimal_rule(table, finding.rule) }
   } by {

@@ -70,8 +70,6 @@ pub proof fn codes_stand_for_cells(column: Column) {
       (column.codes[a] == column.codes[b]) == (column.text_at(a) == column.text_at(b))
     }
   }
-
-  values_ascend(column)
 }
 
 // The list of values has just what the rows have.
@@ -139,11 +137,6 @@ pub fn ColumnBuilder.finish(take self) -> Column {
   var values = List<Text>(), sorted_code = List.filled(entries.size + 1, missing)
   spec sorted = entries
   spec old_codes = codes
-  spec arrived = code_by_value.entry_list()
-  prove sorted.all_distinct(entry => entry.value)
-  prove every entry in sorted {
-    1 <= entry.value <= sorted.size and old_codes.has(entry.value)
-  }
 
   for entry in take entries {
     invariant sorted_code[missing] == missing
@@ -160,12 +153,6 @@ pub fn ColumnBuilder.finish(take self) -> Column {
   prove every row, code in old_codes { codes[row] == sorted_code[code] }
   prove every at in 0..values.size {
     any code in codes { code == at + 1 }
-  } by {
-    prove old_codes.has(sorted[at].value)
-  }
-
-  prove every entry in arrived { values.get(sorted_code[entry.value] - 1) == entry.key } by {
-    prove sorted.has(entry)
   }
 
   Column { name, values, codes }

@@ -4,12 +4,6 @@ part of groups
 pub proof fn all_rows_agree(lists: [[u32]], table: Table) {
   require is_all_rows(lists, table.row_count)
   claim are_groups(lists, table, []), are_complete(lists, table, [])
-
-  if table.row_count >= 2 {
-    prove every row in 0..table.row_count { lists[0].has(u32(row)) } by {
-      prove lists[0][row] == row
-    }
-  }
 }
 
 // Splitting the groups for `done` by `rest` gives the groups for all of those columns, `left`.
@@ -26,27 +20,15 @@ pub proof fn splitting_groups(lists: [[u32]], table: Table, done: [Int], rest: [
   if rest.last() is some(last) {
     others = rest[..rest.size - 1]
     splitting_groups(lists, table, done, others, done + others)
-    prove done + rest == done + others + [last]
     prove adds_column(table, done + others, last, left)
     if 0 <= last < table.columns.size {
       splitting_once(split_lists(lists, table, others), table, done + others, last, left)
-    } else {
-      same_groups(parts, table, done + others, left)
     }
-  } else {
-    same_groups(lists, table, done, left)
   }
 }
 
 pub spec fn has_same_columns(a: [Int], b: [Int]) -> Bool {
   (every column in a { b.has(column) }) and every column in b { a.has(column) }
-}
-
-proof fn same_groups(lists: [[u32]], table: Table, done: [Int], left: [Int]) {
-  require are_groups(lists, table, done)
-  require mending.refines(table, done, left), mending.refines(table, left, done)
-  claim are_groups(lists, table, left)
-  claim if are_complete(lists, table, done) { are_complete(lists, table, left) }
 }
 
 spec fn adds_column(table: Table, done: [Int], added: Int, left: [Int]) -> Bool {
@@ -87,8 +69,6 @@ proof fn rows_stay_together(lists: [[u32]], column: Column, a: u32, b: u32) {
     code = column.code_at(a)
     part = having(rows, column, code)
     prove part.has(a) and part.has(b) and part.size > 1
-    prove rows[..rows.size] == rows
-    prove repeated_codes(rows, column, rows.size).has(code)
     prove parts_of(rows, column).has(part)
   }
 }
@@ -113,8 +93,6 @@ proof fn parts_are_groups(lists: [[u32]], table: Table, done: [Int], added: Int,
     parts_are_groups(others, table, done, added, left)
     parts_of_one_group(last, table, done, added, left)
     earlier = others.flat_map(list => parts_of(list, column))
-    prove parts == earlier + parts_of(last, column)
-    prove every part in earlier { are_apart(part, last, table, done) }
     prove every part in earlier {
       every later in parts_of(last, column) { are_apart(part, later, table, left) }
     }

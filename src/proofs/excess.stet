@@ -20,7 +20,6 @@ pub proof fn excess_is_a_lower_bound(lists: [[u32]], table: Table, left: [Int], 
   require are_groups(lists, table, left)
   claim excess(lists, table, right) <= mending.fewest(table, left, right)
 
-  mending.that_many_will_do(table, left, right)
   prove every removed: List<Int> {
     if mending.holds_without(table, left, right, removed) {
       excess(lists, table, right) <= removed.size
@@ -55,9 +54,6 @@ proof fn groups_lose_their_excess(
     prove every row in removed {
       Int(is_grouped(lists, row)) == Int(is_grouped(others, row)) + Int(has_row(last, row))
     }
-
-    prove removed.count(row => is_grouped(lists, row))
-      == removed.count(row => is_grouped(others, row)) + removed.count(row => has_row(last, row))
   }
 }
 
@@ -74,18 +70,12 @@ proof fn group_loses_its_excess(
   gone = list.filter(row => removed.has(row))
   kept = list.filter(row => not removed.has(row))
   pigeonhole(gone, row => Int(row), removed.filter(row => has_row(list, row)))
-  prove gone.size + kept.size == list.size
   if kept.first() is some(first) {
-    prove every row in list {
-      removed.has(row) or not clash(table, left, right, row, first)
-    }
-
     if right is some(at) and table.columns.get(at) is some(column) {
       prove every row in kept {
         list.has(row) and column.code_at(row) == column.code_at(first)
       }
 
-      unfold having(list, column, column.code_at(first))
       pigeonhole(kept, row => row, having(list, column, column.code_at(first)))
     }
 

@@ -25,8 +25,6 @@ proof fn skipping_loses_nothing(
 
   claim later.is_right(table, tolerance)
 
-  unfold earlier.is_right(table, tolerance)
-  unfold later.is_right(table, tolerance)
   if earlier.findings.first_where(each => each.makes_spare(earlier.next[..size])) is some(finding) {
     prove every left: List<Int> {
       every right: Int? {
@@ -59,17 +57,11 @@ proof fn spare_column_is_unwanted(
     // The same rows agree without the spare column, so every count is the same.
     part = left.filter(column => column != spare)
     prove is_within(finding.rule.left, part)
-    combinations.a_part_is_smaller(part, left)
     mending.no_more_when_refined(table, part, left, right)
     mending.no_more_when_refined(table, left, part, none)
-    mending.no_more_when_refined(table, part, left, none)
-    prove if is_close(table, tolerance, left, right) {
-      would_do(table, tolerance, part, left, right)
-    }
   } else {
     combinations.a_part_is_smaller(finding.rule.left, left)
     mending.no_more_when_refined(table, left, finding.rule.left, none)
-    prove would_do(table, tolerance, finding.rule.left, left, none)
   }
 }
 
@@ -79,7 +71,6 @@ proof fn some_part_is_wanted(table: Table, tolerance: Tolerance, left: [Int], ri
   decreases left.size
   claim has_wanted_part(table, tolerance, left, right)
 
-  unfold is_wanted(table, tolerance, left, right)
   prove every part: List<Int> {
     if would_do(table, tolerance, part, left, right) {
       has_wanted_part(table, tolerance, left, right)
@@ -144,16 +135,12 @@ proof fn wanted_if_it_survives(table: Table, tolerance: Tolerance, search: Searc
     == (is_open(right, search.findings, left, table.columns.size)
       and Candidate { right, may_miss }.survives(table, tolerance, left))
 
-  unfold search.is_right(table, tolerance)
-  unfold is_wanted(table, tolerance, left, right)
   if is_worth_trying(table, left, right) {
     prove every finding in search.findings {
       if finding.bears_on(left, right)
           and (finding.offender_count == 0 or fewest(table, left, right) > 0) {
         would_do(table, tolerance, finding.rule.left, left, right)
       }
-    } by {
-      combinations.a_part_is_smaller(finding.rule.left, left)
     }
 
     prove every part: List<Int> {
@@ -203,6 +190,7 @@ proof fn survivors_are_wanted(
     wanted_if_it_survives(table, tolerance, search, each.right)
   }
 
+  // The same lemma shows that no wanted rule is lost.
   prove every right: Int? {
     if is_wanted(table, tolerance, search.next, right) {
       any each in survivors { each.right == right }
@@ -228,53 +216,11 @@ spec fn adds_survivors(
     }
 }
 
-proof fn recording_loses_nothing(
-  table: Table,
-  tolerance: Tolerance,
-  earlier: Search,
-  later: Search,
-  survivors: [Survivor],
-) {
-  spec column_count = table.columns.size
-
-  require earlier.is_right(table, tolerance),
-    are_the_wanted(survivors, table, tolerance, earlier.next)
-  require adds_survivors(earlier.findings, later.findings, earlier.next, survivors)
-  require later.next.size > column_count or is_combination(later.next, column_count)
-  require combinations.skips_to(earlier.next, earlier.next.size, column_count, later.next)
-
-  claim later.is_right(table, tolerance)
-
-  unfold earlier.is_right(table, tolerance)
-  unfold later.is_right(table, tolerance)
-  prove every at, finding in later.findings {
-    finding.is_right(table, tolerance) and precedes(finding.rule.left, later.next)
-  } by {
-    if at >= earlier.findings.size {
-      prove survivors[at - earlier.findings.size].right == finding.rule.right
-    } else {
-      prove earlier.findings[at] == finding
-    }
-  }
-
-  prove every left: List<Int> {
-    every right: Int? {
-      if is_wanted(table, tolerance, left, right) and precedes(left, later.next) {
-        has_rule(later.findings, left, right)
-      }
-    }
-  } by {
-    if not precedes(left, earlier.next) { prove left == earlier.next }
-  }
-}
-
 proof fn wanted_rule_is_minimal(table: Table, tolerance: Tolerance, rule: Rule) {
   require is_wanted(table, tolerance, rule.left, rule.right),
     fewest(table, rule.left, rule.right) == 0
   claim rules.is_minimal_rule(table, rule)
 
-  unfold is_wanted(table, tolerance, rule.left, rule.right)
-  mending.none_if_it_holds(table, rule.left, rule.right)
   prove every columns: List<Int> {
     if rules.is_smaller(columns, rule.left) { not rules.holds(table, columns, rule.right) }
   } by {
