@@ -1,10 +1,10 @@
 // Profiles each table in turn, from where the last run stopped, and saves its progress as it goes.
 import ./database { Database, TableName }
-import ./progress { Fingerprints, Links, Progress, Settings, is_disk_faithful }
+import ./progress { Fingerprints, Links, Progress, Settings, is_current, is_disk_faithful }
 import ./references { Source, Target }
 import ./scanner { Scanner, Work }
 import ./search { Knowledge }
-import ./table_file { Versions }
+import ./table_file { TableFile, Versions }
 import ./tables { Table }
 
 type Profiler {
@@ -75,6 +75,15 @@ fn Profiler.profile_table(edit self, name: TableName) {
     }
   }
 
+  // It ends by saving a finished search, for the tables as they are now.
+  claim if succeeds {
+    last Database.save_findings(_, owner, findings) returned _
+      and owner == name
+      and is_current(findings, name, old @tables)
+      and last TableFile.read_table returned searched_table
+      and findings.is_finished(searched_table, old @tables)
+  }
+
   table = @db.open_unchanged(name, @tables).read_table()
   var progress = @resume(name)
   work = @search_rules(name, table, edit progress)
@@ -89,7 +98,7 @@ fn Profiler.profile_table(edit self, name: TableName) {
 
 fn Profiler.resume(self, name: TableName) -> Progress {
   claim if succeeds {
-    progress.is_current(result, name, @tables) and result.settings == @settings
+    is_current(result, name, @tables) and result.settings == @settings
   }
 
   claim every versions: Versions {
@@ -137,6 +146,8 @@ fn Profiler.search_rules(
     }
   }
 
+  claim if succeeds { progress.is_search_finished(table.columns.size) }
+
   if progress.is_search_finished(table.columns.size) { return Work {} }
 
   var knowledge = Knowledge(progress.search.findings), scanner = Scanner(table, @settings.tolerance)
@@ -172,11 +183,18 @@ fn Profiler.search_references(
     }
   }
 
+  claim if succeeds {
+    every other, _ in @tables { progress.links.has(other) }
+  }
+
+  claim if is_current(old progress, name, @tables) { is_current(progress, name, @tables) }
+
   unsearched = progress.unsearched_tables(@tables)
   if unsearched.is_empty() { return 0 }
 
   sources = table.columns.map(column => Source(column, @settings.tolerance))
-  for other in unsearched {
+  for at, other in unsearched {
+    invariant every each, _ in @tables { progress.links.has(each) or unsearched[at..].has(each) }
     invariant every versions: Versions {
       if is_disk_faithful(versions)
           and (old self).is_on_track(name, table, old progress, versions) {

@@ -4,6 +4,7 @@ import ./envelope { Digest }
 import ./references { Reference }
 import ./search { Search }
 import ./table_file { Versions }
+import ./tables { Table }
 import ./tolerance { Tolerance }
 
 const label = "KSFINDS1"
@@ -104,6 +105,10 @@ fn keep_current(take progress: Progress, name: Str, tables: Fingerprints) -> Sav
 
 pub fn Progress.is_search_finished(self, column_count: Size) -> Bool {
   @search.is_finished(column_count, @settings.max_columns)
+}
+
+pub spec fn Progress.is_finished(self, table: Table, tables: Fingerprints) -> Bool {
+  @is_search_finished(table.columns.size) and every name, _ in tables { @links.has(name) }
 }
 
 pub fn Progress.unsearched_tables(self, tables: Fingerprints) -> List<Text> {

@@ -78,9 +78,7 @@ pub fn print(folder: Path, max_rows: Size) -> Bool {
 }
 
 fn remaining_work(table: Table, progress: Progress, tables: Fingerprints) -> Literal? {
-  claim (result is none)
-    == (progress.is_search_finished(table.columns.size)
-      and every name, _ in tables { progress.links.has(name) })
+  claim (result is none) == progress.is_finished(table, tables)
 
   if not progress.is_search_finished(table.columns.size) { return "there may be more rules" }
   if not progress.unsearched_tables(tables).is_empty() { return "there may be more references" }

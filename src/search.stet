@@ -208,7 +208,9 @@ pub fn Search.step(edit self, table: Table, edit knowledge: Knowledge, edit scan
   proved require scanner.is_for(table, tolerance), knowledge.is_of(@findings)
   claim scanner.is_for(table, tolerance), knowledge.is_of(@findings)
   claim if is_sound(table, old @findings) { is_sound(table, @findings) }
-  claim if (old self).is_right(table, tolerance) { @is_right(table, tolerance) }
+  claim if (old self).is_right(table, tolerance) {
+    @is_right(table, tolerance) and precedes(old @next, @next)
+  }
 
   spec earlier = self
   left = @next
