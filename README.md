@@ -47,14 +47,27 @@ A profile holds one table in memory, and the unique columns of the others. A mil
 
 ## How sure it is
 
-**Checked on every call, by proved code.** Before the search records a key or a dependency as holding, it's checked against every row. That check is proved to accept exactly the rules that hold for every two rows and have no spare column, and the search is proved not to record one without it. It follows, and is proved, that no recorded key contains another. If the search ever proposed a wrong rule, the program would stop.
+The claims about a whole run are at the top of src/main.stet.
 
 **Proved.**
-- A reference is only recorded as holding if its target has every value in the column's list of values.
-- Saved findings are only loaded if their table still has the fingerprint that they were saved with, and references only if their target does too. Once read, findings whose fingerprints match are kept.
+- A column keeps the cells that it was given. Its values are in order, different and each in use, and its codes are in range, so a rule holds of the codes just if it holds of the cells.
+- A search records just the keys, dependencies and near misses that are described above, among the combinations that it has passed. So samples and earlier findings lose no rule, wherever it stops and resumes. The same goes for the references between two tables.
+- The rows that are found for a near key or dependency each break it together with a row that stays. It holds without them, and wouldn't without fewer. For a reference, they're just the rows whose value no row of the target has.
+- Saved findings are only loaded if their table still has the fingerprint that they were saved with, and references only if their target does too. Findings whose fingerprints all match decode as they were encoded.
+- A report only counts as finished if each table that it looked at had current findings, with no combination or other table left to search.
+
+**Proved, if the files can be trusted.** These take for granted that every header and column which is read under one fingerprint belongs to one table, and that any findings which are read were right when they were saved. The first point below shows that a profile only saves such findings, but a forged file with a valid checksum would be believed.
+- Whenever a profile saves, the findings are right for the tables whose fingerprints they carry, including the targets that it kept from earlier tables. When it's done with a table, it has saved a finished search.
+- Each line that's passed for printing under "Keys" or "Dependent columns" begins with a rule that holds for every two rows and has no spare column. So no listed key contains a smaller key. Once the search is finished, those lines leave out none that's described above.
+- A reference is only worded as holding if each row that has a value has a match in the target.
+- A near miss's saved count is exact, and the report finds that many rows for it.
+
+**Checked on every call.**
+- Each key or dependency is checked again on every row before it's recorded as holding, by separate code that's proved too. If they ever disagreed, the program would stop.
+- A table's checksums, and the rules about a column's values and codes, are checked as it's read.
 
 **Only tested.**
-- That the stored value lists and codes, which the proofs are about, match the CSV, and that a changed table gets a new fingerprint, which is a SHA-256 over its contents.
-- That samples and other shortcuts lose no rule, and that near misses and their rows are right. These are compared with a profiler that tries everything.
-- That findings are saved, resumed and printed faithfully, and that tables are replaced whole. The tests simulate kills, power cuts, failing disks and commands that run at once, and kill a real profile of a million rows.
-- Which references count as likely, which is a guess.
+- That a CSV file's cells reach the columns, that a table reads back as it was stored, and that a changed table gets a new fingerprint, which is a SHA-256 over its contents.
+- The report's wording and printing, that it covers every table, and that it shows every reference and near miss that was saved, once and under the right heading. Whole reports are compared with a profiler that tries everything.
+- That commands end and don't crash, that files are replaced whole, and that a resumed profile keeps its work and prints its lines in the same order. The tests simulate kills, power cuts, failing disks and commands that run at once, and kill a real profile of a million rows.
+- Which references count as likely, and which rules as "perhaps by chance". Those are guesses.
