@@ -54,8 +54,6 @@ pub proof fn that_many_will_do(table: Table, left: [Int], right: Int?) {
 
 pub proof fn none_if_it_holds(table: Table, left: [Int], right: Int?) {
   claim (fewest(table, left, right) == 0) == rules.holds(table, left, right)
-
-  if rules.holds(table, left, right) { no_fewer_will_do(table, left, right, []) }
 }
 
 // Any two rows that agree in `fine` agree in `coarse`.

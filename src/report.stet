@@ -138,7 +138,6 @@ proof fn lines_are_right(lines: [Text], table: Table, progress: Progress, are_ke
   }
 
   search.right_findings_hold(progress.search, table, settings.tolerance)
-  unfold progress.search.is_right(table, settings.tolerance)
   prove every rule: Rule {
     if progress.is_search_finished(table.columns.size)
         and search.is_wanted(table, settings.tolerance, rule.left, rule.right)

@@ -34,7 +34,6 @@ proof fn skipping_loses_nothing(
         }
       }
     } by {
-      prove is_within(earlier.next[..size], left)
       spare_column_is_unwanted(table, tolerance, finding, left, right)
     }
   }
@@ -59,6 +58,11 @@ proof fn spare_column_is_unwanted(
     prove is_within(finding.rule.left, part)
     mending.no_more_when_refined(table, part, left, right)
     mending.no_more_when_refined(table, left, part, none)
+
+    // So if the rule is close to holding, the other columns would do.
+    prove if is_close(table, tolerance, left, right) {
+      would_do(table, tolerance, part, left, right)
+    }
   } else {
     combinations.a_part_is_smaller(finding.rule.left, left)
     mending.no_more_when_refined(table, left, finding.rule.left, none)
@@ -190,12 +194,13 @@ proof fn survivors_are_wanted(
     wanted_if_it_survives(table, tolerance, search, each.right)
   }
 
-  // The same lemma shows that no wanted rule is lost.
+  // No wanted rule is lost.
   prove every right: Int? {
     if is_wanted(table, tolerance, search.next, right) {
       any each in survivors { each.right == right }
     }
   } by {
+    // A wanted rule was a candidate, and survived.
     wanted_if_it_survives(table, tolerance, search, right)
   }
 }
