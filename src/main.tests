@@ -363,6 +363,20 @@ test "a profile stops if another program replaces a table under it" with scenari
   })
 }
 
+// As a user might, with cp.
+fn copy_file(from: Str, to: Str) {
+  scenarios.write_file(to, scenarios.read_file_bytes(from) else panic("it was saved"))
+}
+
+test "a table that's copied with its findings is still compared with the original" with scenarios {
+  with_people(() => {
+    _ = output_of("profile db")
+    for folder in ["db/tables", "db/findings"] { copy_file("{folder}/people", "{folder}/staff") }
+    _ = output_of("profile db")
+    expect output_of("report db").contains("id fits people(id)")
+  })
+}
+
 table Concurrent | arguments: Str {
   replace        | "import db people other.csv"
   add            | "import db other other.csv"
