@@ -377,6 +377,31 @@ test "a table that's copied with its findings is still compared with the origina
   })
 }
 
+type Name = first | twin | other
+
+// Copies, renames and old backups can put any findings that were ever saved under any name.
+test "whichever findings are put in a table's place, a profile ends with the right report"
+    with scenarios {
+  set_time_limit(120s)
+  (from, to, changed) = (each(Name.all), each(Name.all), each(Name.all))
+  scenarios.run(main, autostart: false, () => {
+    var stored = Map<Text, Table>()
+    for name in Name.all {
+      import_random(edit stored, name.name, Int(name == :other), 6)
+    }
+
+    _ = output_of("profile db")
+    copy_file("db/findings/{from.name}", "backup")
+
+    import_random(edit stored, changed.name, 1, 6)
+    _ = output_of("profile db")
+    copy_file("backup", "db/findings/{to.name}")
+
+    _ = output_of("profile db")
+    expect facts.in_report(output_of("report db")) == facts.expected(stored, 3, 1)
+  })
+}
+
 table Concurrent | arguments: Str {
   replace        | "import db people other.csv"
   add            | "import db other other.csv"
