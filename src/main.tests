@@ -1,4 +1,5 @@
 // These tests run the real main on a simulated machine.
+import codec
 import server/scenarios { CommandResult, check_all_or_nothing, check_concurrent, run_command }
 import ./facts
 import ./model { Percent }
@@ -372,8 +373,23 @@ test "a table that's copied with its findings is still compared with the origina
   with_people(() => {
     _ = output_of("profile db")
     for folder in ["db/tables", "db/findings"] { copy_file("{folder}/people", "{folder}/staff") }
-    _ = output_of("profile db")
+    expect run_command("report db").exit_code == 3
+    expect output_of("profile db").contains("because they were for another table")
     expect output_of("report db").contains("id fits people(id)")
+  })
+}
+
+// What a profile of `people` saved before findings had their table's name.
+const nameless_findings =
+  "S1NGSU5EUzF7AAAAAAAAAGCcQj5AbuJ/hDnK7aYmS994kCfx6MIM9bjFAg5wfwlThA4TJHOaqPf+gjpebHkYZANi"
+    + "RnBlb3BsZYJZlPf+YFggU0MJ2Xf8iZfNAB7/ffLTo/1+G6vRaQftSJmOcpsnSu6CJEte0aEC/byQ+4IGVTr+4EEA"
+    + "AEMAAQJYIFNDCdl3/ImXzQAe/33y06P9fhur0WkH7UiZjnKbJ0ru"
+
+test "findings that were saved without their table's name are kept" with scenarios {
+  with_people(() => {
+    saved = codec.from_base64(nameless_findings) else panic("it's base64")
+    scenarios.write_file("db/findings/people", saved)
+    expect output_of("profile db") == work("people", 0, "0 tables")
   })
 }
 

@@ -98,7 +98,7 @@ fn Profiler.profile_table(edit self, name: TableName) {
 
 fn Profiler.resume(self, name: TableName) -> Progress {
   claim if succeeds {
-    is_current(result, name, @tables) and result.settings == @settings
+    is_current(result, name, @tables) and result.table_name == name and result.settings == @settings
   }
 
   claim every versions: Versions {
@@ -107,14 +107,15 @@ fn Profiler.resume(self, name: TableName) -> Progress {
     }
   }
 
-  fresh = Progress { fingerprint: @tables[name], settings: @settings }
+  fresh = Progress { fingerprint: @tables[name], settings: @settings, table_name: name }
   reason = match @db.load_findings(name, @tables) {
     :nothing => return fresh
     // The search goes by size, so a new limit on the columns only changes where it stops.
     :current(saved) if saved.settings.tolerance == @settings.tolerance => {
-      return Progress { ..saved, settings: @settings }
+      return Progress { ..saved, settings: @settings, table_name: name }
     }
     :current(_) => "they were for another tolerance"
+    :misplaced => "they were for another table"
     :outdated => "the table has changed"
     :damaged => "they're damaged"
   }

@@ -18,12 +18,15 @@ pub type Fingerprints = Map<Text, Digest>
 // All the references to one table, as it was when it had this fingerprint.
 pub data Links { fingerprint: Digest, references: List<Reference> }
 
-// `links` has an entry for each table that has been searched for references.
+// `links` has an entry for each table that has been searched for references. They depend on the
+// table's name as well as its rows, since a column isn't compared with itself. Only files from
+// before `table_name` was saved lack it.
 pub data Progress {
   fingerprint: Digest,
   settings: Settings,
   search: Search = Search {},
   links: Map<Text, Links> = Map(),
+  table_name: Text? = none,
 }
 
 pub Progress is Bytes { is_saved = true }
@@ -31,7 +34,8 @@ pub Progress is Bytes { is_saved = true }
 // The findings for the table `name` are what a check of every row would give, as far as they go,
 // for the tables whose fingerprints they carry.
 pub spec fn Progress.is_right(self, name: Str, versions: Versions) -> Bool {
-  versions.get(@fingerprint) is some(table)
+  (@table_name else name) == name
+    and versions.get(@fingerprint) is some(table)
     and @search.is_right(table, @settings.tolerance)
     and every target, links in @links {
       versions.get(links.fingerprint) is some(to)
@@ -48,11 +52,12 @@ pub spec fn Progress.is_right(self, name: Str, versions: Versions) -> Bool {
 // What the claims about a whole run take for granted: that tables were read as they were stored,
 // and that any findings which were read had been saved by a run that kept those claims.
 pub spec fn is_disk_faithful(versions: Versions) -> Bool {
-  table_file.reads_agree(versions)
-    and every keep_current(saved, name, _) returned _ { saved.is_right(name, versions) }
+  table_file.reads_agree(versions) and every keep_current(saved, name, _) returned _ {
+    saved.is_right(saved.table_name else name, versions)
+  }
 }
 
-pub type Saved = nothing | damaged | outdated | current(Progress)
+pub type Saved = nothing | damaged | misplaced | outdated | current(Progress)
 
 pub fn Progress.encode(self) -> List<u8> { envelope.wrap(label, bytes.encode(self)) }
 
@@ -75,22 +80,25 @@ pub proof fn findings_read_back(progress: Progress, name: Str, tables: Fingerpri
   claim decode(progress.encode(), name, tables) is :current(read) and read == progress
 }
 
-// Every table that the findings are about is as it was when they were found.
+// The findings aren't another table's, and every table that they're about is as it was when they
+// were found.
 pub spec fn is_current(progress: Progress, name: Str, tables: Fingerprints) -> Bool {
-  tables.get(name) == progress.fingerprint
+  (progress.table_name else name) == name
+    and tables.get(name) == progress.fingerprint
     and every target, links in progress.links { tables.get(target) == links.fingerprint }
 }
 
 fn keep_current(take progress: Progress, name: Str, tables: Fingerprints) -> Saved {
   claim if result is :current(kept) { is_current(kept, name, tables) }
   claim every versions: Versions {
-    if progress.is_right(name, versions) and result is :current(kept) {
+    if progress.is_right(progress.table_name else name, versions) and result is :current(kept) {
       kept.is_right(name, versions)
     }
   }
 
   // Nothing is discarded without cause.
-  claim if tables.get(name) == old progress.fingerprint {
+  claim if (old progress.table_name else name) == name
+      and tables.get(name) == old progress.fingerprint {
     result is :current(kept)
       and kept.search == old progress.search
       and every target, links in old progress.links {
@@ -98,6 +106,7 @@ fn keep_current(take progress: Progress, name: Str, tables: Fingerprints) -> Sav
       }
   }
 
+  if progress.table_name is some(owner) and owner != name { return :misplaced }
   if tables.get(name) != progress.fingerprint { return :outdated }
   progress.links.retain((target, links) => tables.get(target) == links.fingerprint)
   :current(progress)

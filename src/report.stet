@@ -60,6 +60,7 @@ pub fn print(folder: Path, max_rows: Size) -> Bool {
 
     gap: Str? = match db.load_findings(name, tables) {
       :nothing => "the table hasn't been profiled"
+      :misplaced => "the saved findings are for another table"
       :outdated => "the table has changed since it was profiled"
       :damaged => "the saved findings are damaged"
       :current(progress) => {
