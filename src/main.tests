@@ -79,6 +79,19 @@ test "whatever fails, a table is the old one or the new one" with scenarios {
   with_people(() => check_all_or_nothing(command, reads: ["tables db", "export db people"]))
 }
 
+test "a drop removes what a killed import left of the table" with scenarios {
+  with_people(() => {
+    scenarios.set_disk_fault(:slow(1s))
+    importing = scenarios.start_command("import db people other.csv")
+    scenarios.wait_for(10m, () => scenarios.count_files_containing("KSTABLE1") == 2)
+    importing.signal(:kill)
+    scenarios.set_disk_fault(:ok)
+
+    _ = output_of("drop db people")
+    expect scenarios.count_files_containing("KSTABLE1") == 0
+  })
+}
+
 test "a profile only does the work that hasn't been saved" with scenarios {
   with_people(() => {
     expect output_of("profile db --max-columns 1") == work("people", 7, "1 table")
