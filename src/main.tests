@@ -92,6 +92,21 @@ test "a drop removes what a killed import left of the table" with scenarios {
   })
 }
 
+test "whatever stops a command, dropping the table then leaves no file" with scenarios {
+  set_time_limit(120s)
+  command = each("import db people other.csv", "profile db", "drop db people")
+  with_people(() => {
+    _ = output_of("profile db")
+    simulate(() => { _ = run_command(command) })
+
+    dropped = run_command("drop db people")
+    expect dropped == CommandResult {}
+      or command == "drop db people" and dropped == failure("there's no table named people")
+    paths = scenarios.main_host().edit_disk(disk => disk.files.keys())
+    expect paths.filter(path => path.contains("db/")) == []
+  })
+}
+
 test "a profile only does the work that hasn't been saved" with scenarios {
   with_people(() => {
     expect output_of("profile db --max-columns 1") == work("people", 7, "1 table")
