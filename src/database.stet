@@ -1,6 +1,7 @@
 // A database is a folder, with a file for each table in tables/, and one for what's known about it
 // in findings/. Runs that only read the tables share a lock on the folder, so that they see the
 // same tables from start to end. A file is only ever replaced whole.
+import file_trees
 import io
 import ./progress { Fingerprints, Progress, Saved }
 import ./table_file { TableFile, Versions, reads_agree }
@@ -41,7 +42,18 @@ pub fn drop_table(folder: Path, name: TableName) {
 
   // Even if the table was gone, a drop that was killed may have left its findings.
   io.remove(database.findings_path(name))
+  remove_unfinished_saves("{folder}/tables")
+  remove_unfinished_saves("{folder}/findings")
   if not was_there { fail NotFound.table(name) }
+}
+
+// A save that's killed leaves a hidden file, which would stay until that name was saved again.
+// `file_changes.remove_temps` won't do, since it takes some names that a table may have.
+fn remove_unfinished_saves(folder: Path) {
+  names = io.list_names(folder) catch io.Error { reason: :missing, .. } { return }
+  for name in names {
+    if file_trees.is_unfinished(name) and not is_table_name(name) { io.remove("{folder}/{name}") }
+  }
 }
 
 // In order.

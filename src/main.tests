@@ -107,6 +107,15 @@ test "whatever stops a command, dropping the table then leaves no file" with sce
   })
 }
 
+test "a drop keeps a table that's named like a temporary file" with scenarios {
+  name = each("tmp-1-2-3-4", "x.5febfa3518d4930e.saving~")
+  with_people(() => {
+    _ = output_of("import db {name} other.csv")
+    _ = output_of("drop db people")
+    expect output_of("export db {name}") == other_people
+  })
+}
+
 test "a profile only does the work that hasn't been saved" with scenarios {
   with_people(() => {
     expect output_of("profile db --max-columns 1") == work("people", 7, "1 table")
