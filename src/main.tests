@@ -64,6 +64,20 @@ test "mistakes are reported, and change nothing" with scenarios {
   })
 }
 
+test "a dump is refused if it's among the files that the database replaces" with scenarios {
+  dump = each("d/tables/people", "./d/tables/people.csv", "d/findings/people")
+  files: List<(Str, [u8])> = [(dump.trim_prefix("./"), people)]
+  scenarios.run(main, autostart: false, files: files, () => {
+    result = run_command("import d people {dump}")
+    expect scenarios.read_file_bytes(dump.trim_prefix("./")) == people.bytes
+    expect result == failure("{dump} is among the database's own files, so choose another folder")
+  })
+}
+
+test "a dump may be beside the database's files" with scenarios {
+  with_people(() => expect output_of("import . people people.csv") == "people: imported 3 rows\n")
+}
+
 test "a damaged table is reported, and can be imported again" with scenarios {
   with_people(() => {
     scenarios.write_file("db/tables/people", "id,name\n")
