@@ -28,6 +28,14 @@ fn open(folder: Path, is_shared: Bool) -> Database {
   Database { folder, lock: io.lock("{folder}/", shared: is_shared) }
 }
 
+// Whether the file is one that the database's commands may replace or remove. `io.is_within` won't
+// do, since it's denied the full path of a file such as /dev/fd/3.
+pub fn owns(folder: Path, file: Path) -> Bool {
+  ["tables", "findings"].any(kind => {
+    names_in("{folder}/{kind}").any(name => io.is_same_file(file, "{folder}/{kind}/{name}"))
+  })
+}
+
 // Makes the database if it's new, and replaces any table of that name.
 pub fn save_table(folder: Path, name: TableName, table: Table) {
   io.make_folders("{folder}/tables")
@@ -50,10 +58,13 @@ pub fn drop_table(folder: Path, name: TableName) {
 // A save that's killed leaves a hidden file, which would stay until that name was saved again.
 // `file_changes.remove_temps` won't do, since it takes some names that a table may have.
 fn remove_unfinished_saves(folder: Path) {
-  names = io.list_names(folder) catch io.Error { reason: :missing, .. } { return }
-  for name in names {
+  for name in names_in(folder) {
     if file_trees.is_unfinished(name) and not is_table_name(name) { io.remove("{folder}/{name}") }
   }
+}
+
+fn names_in(folder: Path) -> List<Text> {
+  io.list_names(folder) catch io.Error { reason: :missing, .. } { [] }
 }
 
 // In order.

@@ -118,7 +118,13 @@ fn read_dump(file: cli.File?, separator: Separator) -> Table {
   reader.finish()
 }
 
+data DumpInDatabase { path: Text }
+
 fn import_table(folder: Path, name: TableName, file: cli.File?, options: ImportOptions) {
+  if file is some(dump) and database.owns(folder, dump.path()) {
+    fail DumpInDatabase { path: dump.path().display() }
+  }
+
   table = read_dump(file, options.separator)
   database.save_table(folder, name, table)
   Console.print("{name}: imported {table.row_count.with_noun("row")}")
@@ -167,6 +173,9 @@ fn main() -> u8 {
     message = match e {
       io.Error(failure) => failure.unquoted()
       dumps.InvalidDump(invalid) => "line {invalid.line}: {invalid.problem}"
+      DumpInDatabase(dump) => {
+        "{dump.path} is among the database's own files, so choose another folder"
+      }
       table_file.Damaged(damaged) => "{damaged.path} is damaged, so import that table again"
       database.NotFound(:database(folder)) => "{folder} isn't a database, so import a table first"
       database.NotFound(:table(name)) => "there's no table named {name}"

@@ -8,3 +8,11 @@ printf 'id,name\n1,Ann\n2,\n3,""\n' > people.csv
 "$PROGRAM" tables db | grep -qx 'people: 3 rows'
 "$PROGRAM" drop db people
 test -z "$("$PROGRAM" tables db)"
+
+# A dump may be a pipe that has a name, and the database's parent folders may be new.
+cat people.csv | "$PROGRAM" import new/parents/db people /dev/fd/3 3<&0 < /dev/null
+"$PROGRAM" export new/parents/db people | diff people.csv -
+"$PROGRAM" import db people nowhere/x 2>&1 | grep -qx 'keyscan: nowhere/x: no such file or folder'
+
+# A shell may pass a here-document as a file that no longer has a name.
+{ rm people.csv; "$PROGRAM" import db people /dev/fd/3; } 3< people.csv
