@@ -22,3 +22,8 @@ test "where names say nothing, the values decide" {
   expect not fits(["1", "2", "1", "2"], 5)
   expect not fits(["1", "2", "3", "4"], 4)
 }
+
+test "a word that merely ends like a table's name isn't named after it" {
+  expect not is_named_after("report_id", "ports", "id")
+  expect not is_named_after("discount", "counts", "id")
+}
