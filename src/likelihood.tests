@@ -27,3 +27,29 @@ test "a word that merely ends like a table's name isn't named after it" {
   expect not is_named_after("report_id", "ports", "id")
   expect not is_named_after("discount", "counts", "id")
 }
+
+// Some of these end with others.
+type Word = port | report | count | discount | age | page | order | border
+type Style = snake | upper | spaced | dotted | camel
+
+fn spell(words: [Str], style: Style) -> Text {
+  match style {
+    :snake => words.join("_")
+    :upper => words.join("_").upper_ascii()
+    :spaced => words.join(" ")
+    :dotted => "{words[0]}.{words[1..].join("-")}"
+    :camel => words.map(word => word[..1].upper_ascii() + word[1..]).join("")
+  }
+}
+
+test "however it's spelled, a column is named after just the table that its last noun names" (
+  first: Word,
+  noun: Word,
+  table: Word,
+  has_id: Bool,
+  style: Style,
+) {
+  var words: List<Str> = [first.name, noun.name]
+  if has_id { words.push("id") }
+  expect is_named_after(spell(words, style), "{table.name}s", "id") == (noun == table)
+}
