@@ -22,8 +22,22 @@ fn is_named_after(column_name: Str, table_name: Str, target_name: Str) -> Bool {
 
   var stems: List<Text> = [table, table.trim_suffix("s"), table.trim_suffix("es")]
   if table.strip_suffix("ies") is some(stem) { stems.push("{stem}y") }
-  stems.any(stem => {
-    not stem.is_empty() and ["", "id", target].any(ending => column.ends_with(stem + ending))
+  stems.retain(stem => not stem.is_empty())
+  ids = stems.map(stem => "{stem}id") + stems.map(stem => stem + target)
+
+  // The last word may be several that were run together, as in billingcustomerid.
+  endings = word_starts(column_name).map(at => letters(column_name[at..]))
+  endings.any(ending => stems.has(ending) or ids.has(ending))
+    or endings.last() is some(word) and ids.any(id => word.ends_with(id))
+}
+
+// A word starts after a digit or a mark, or with its capital, as each does in FKCustomerID.
+fn word_starts(name: [u8]) -> List<Int> {
+  List.filled_by(name.size, at => at).filter(at => {
+    before = name.get(at - 1) else return true
+    is_after_mark = before < 0x80 and not before.is_letter()
+    is_in_acronym = before is 'A'..='Z' and name.get(at + 1) is not some('a'..='z')
+    is_after_mark or name[at] is 'A'..='Z' and not is_in_acronym
   })
 }
 

@@ -1,14 +1,18 @@
 import ./samples { table_of }
 
 test is_named_after {
-  "customer_id", "customers", "id"      => true
-  "BillingCustomerID", "customer", "no" => true
-  "parent category", "categories", "id" => true
-  "address_no", "addresses", "no"       => true
-  "sku", "products", "SKU"              => true
-  "id", "customers", "id"               => false
-  "customer_age", "customers", "id"     => false
-  "quantity", "s", "id"                 => false
+  "customer_id", "customers", "id"       => true
+  "BillingCustomerID", "customer", "no"  => true
+  "parent category", "categories", "id"  => true
+  "address_no", "addresses", "no"        => true
+  "sku", "products", "SKU"               => true
+  "FKCustomerID", "customers", "id"      => true
+  "billingcustomerid", "customers", "id" => true
+  "first_order_line", "OrderLines", "id" => true
+  "année_d'été", "étés", "id"            => true
+  "id", "customers", "id"                => false
+  "customer_age", "customers", "id"      => false
+  "quantity", "s", "id"                  => false
 }
 
 fn fits(cells: [Str], value_count: Size) -> Bool {
