@@ -262,6 +262,19 @@ test "the report has references, and drops them when their target changes" with 
   })
 }
 
+test "a value that has no match doesn't make a reference likely" with scenarios {
+  scenarios.run(main, autostart: false, () => {
+    _ = output_of("import db customers", input: "id\n1\n2\n3\n4\n5\n6\n7\n")
+    _ = output_of("import db lines", input: "quantity\n1\n2\n1\n2\nN/A\n")
+    _ = output_of("profile db --tolerance 20")
+    expect output_of("report db --rows 0").ends_with("""
+        Values that fit another column, perhaps by chance
+          quantity fits customers(id), except in 1 row
+
+      """)
+  })
+}
+
 test "a report shows no findings that it can't trust, and says so" with scenarios {
   with_people(() => {
     expect run_command("report db") == unfinished(3, "the table hasn't been profiled")
