@@ -275,6 +275,31 @@ test "a value that has no match doesn't make a reference likely" with scenarios 
   })
 }
 
+type Id = Int where 1 <= it <= 8
+
+fn is_called_likely(cells: Str) -> Bool {
+  _ = output_of("import db lines", input: "n\n{cells}")
+  _ = output_of("profile db --tolerance 49")
+  printed = output_of("report db")
+  expect printed.contains("n refers to codes(id)") != printed.contains("n fits codes(id)")
+  printed.contains("n refers to codes(id)")
+}
+
+test "a near miss is as likely as it would be without its offending rows" (
+  ids: List<Id>,
+  strays: List<u8>,
+  are_numbers: Bool,
+) with scenarios {
+  set_time_limit(120s)
+  matching = "1\n" + ids.map(id => "{id}\n").join("")
+  prefix = if are_numbers { "9" } else { "x" }
+  offending = strays.first_items(ids.size / 2).map(stray => "{prefix}{stray}\n").join("")
+  scenarios.run(main, autostart: false, () => {
+    _ = output_of("import db codes", input: "id\n1\n2\n3\n4\n5\n6\n7\n8\n")
+    expect is_called_likely(matching + offending) == is_called_likely(matching)
+  })
+}
+
 test "a report shows no findings that it can't trust, and says so" with scenarios {
   with_people(() => {
     expect run_command("report db") == unfinished(3, "the table hasn't been profiled")
