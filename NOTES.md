@@ -19,7 +19,8 @@
 - Values are compared as exact text, so `1`, `01` and `1.0` differ.
 - Rows are numbered from 1, without the header.
 - Of the rows that repeat a key, all but the first are offenders. For a dependency, they're those without their group's commonest value, and on a tie the earliest value wins.
-- A reference is likely if the column is named after the target's table or column, or has a value that isn't a whole number, or repeats its values and uses at least half as many as the target has.
+- A reference is likely if the column is named after the target's table or column, or has a value that isn't a whole number of 64 bits, or repeats a value in over a tenth of its rows and uses at least half as many values as the target has. Only rows that have a match count.
+- A column is named after a table if its last words are the table's name, perhaps singular, and perhaps followed by `id` or the target column's name. So `report_id` isn't named after `ports`. Words that are run together, as in `billingcustomerid`, may be cut anywhere if they have such an ending.
 - A key or dependency is "perhaps by chance" if its left side contains a near key, or columns that nearly determine the same column.
 - A column with no values refers to nothing. A table of fewer than two rows has no keys or dependencies to show.
 - Importing the same rows in the same order isn't a change, and keeps the findings.

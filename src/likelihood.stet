@@ -4,16 +4,23 @@ import ./tables { Column }
 
 pub data TargetFacts { table_name: Text, column_name: Text, value_count: Size }
 
-pub fn is_likely(column: Column, target: TargetFacts) -> Bool {
-  is_named_after(column.name, target.table_name, target.column_name)
-    or not column.values.all(value => value.to_int() is not none)
-    or uses_much_of(column, target)
+// Only the rows that have a match are evidence, so the `offending_rows` are left out.
+pub fn is_likely(column: Column, offending_rows: [Int], target: TargetFacts) -> Bool {
+  if is_named_after(column.name, target.table_name, target.column_name) { return true }
+
+  stray_codes = Set.of(offending_rows.map(row => Int(column.codes[row])))
+  for at, value in column.values {
+    if value.to_int() is none and not stray_codes.has(at + 1) { return true }
+  }
+
+  row_count = column.codes.size - column.missing_count() - offending_rows.size
+  uses_much_of(target, row_count, value_count: column.values.size - stray_codes.size)
 }
 
 // A column without repeats is passed over, since it's probably a counter of its own.
-fn uses_much_of(column: Column, target: TargetFacts) -> Bool {
-  has_repeats = column.values.size < (column.codes.size - column.missing_count()) * 9 / 10
-  has_repeats and 2 * column.values.size >= target.value_count
+fn uses_much_of(target: TargetFacts, row_count: Int, value_count: Int) -> Bool {
+  has_repeats = value_count < row_count * 9 / 10
+  has_repeats and 2 * value_count >= target.value_count
 }
 
 fn is_named_after(column_name: Str, table_name: Str, target_name: Str) -> Bool {

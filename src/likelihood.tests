@@ -17,7 +17,7 @@ test is_named_after {
 
 fn fits(cells: [Str], value_count: Size) -> Bool {
   target = TargetFacts { table_name: "t1", column_name: "c1", value_count }
-  is_likely(table_of(["c2"[..]] + cells).columns[0], target)
+  is_likely(table_of(["c2"[..]] + cells).columns[0], [], target)
 }
 
 test "where names say nothing, the values decide" {

@@ -54,7 +54,7 @@ pub fn lines(
 }
 
 fn Lines.add_holding(edit self, table: Table, name: Str, file: TableFile, reference: Reference) {
-  if is_likely(table, name, file, reference) {
+  if is_likely(table, name, file, reference, offending: []) {
     @likely.push(statement(table, "refers to", name, file, reference))
   } else {
     @chance_targets[reference.column].push(target_text(name, file, reference.target_column))
@@ -69,11 +69,17 @@ fn Lines.add_near_miss(
   reference: Reference,
   max_rows: Size,
 ) {
-  likely = is_likely(table, name, file, reference)
+  rows = offending_rows(table, file, reference)
+  likely = is_likely(table, name, file, reference, rows)
   said = statement(table, if likely { "refers to" } else { "fits" }, name, file, reference)
   edit section = if likely { @nearly_likely } else { @nearly_possible }
   section.push("{said}, except in {reference.offender_count.with_noun("row")}")
-  section.append(offending_rows(table, file, reference, max_rows))
+  if max_rows == 0 { return }
+
+  column = table.columns[reference.column]
+  section.append(display.first_few(rows, max_rows, row => {
+    "row {row + 1} has no match for {display.cell(column, row)}: {display.row(table, row)}"
+  }))
 }
 
 // A column of small numbers may fit every table, so it gets one line for them all.
@@ -87,7 +93,13 @@ pub fn Lines.possible(self, table: Table) -> List<Text> {
   lines
 }
 
-fn is_likely(table: Table, name: Str, file: TableFile, reference: Reference) -> Bool {
+fn is_likely(
+  table: Table,
+  name: Str,
+  file: TableFile,
+  reference: Reference,
+  offending: [Int],
+) -> Bool {
   summary = file.summary(reference.target_column)
   facts = TargetFacts {
     table_name: name,
@@ -95,7 +107,7 @@ fn is_likely(table: Table, name: Str, file: TableFile, reference: Reference) -> 
     value_count: summary.value_count,
   }
 
-  likelihood.is_likely(table.columns[reference.column], facts)
+  likelihood.is_likely(table.columns[reference.column], offending, facts)
 }
 
 fn statement(table: Table, verb: Str, name: Str, file: TableFile, reference: Reference) -> Text {
@@ -109,12 +121,7 @@ fn target_text(table_name: Str, file: TableFile, column: Int) -> Text {
   if repeats == 0 { name } else { "{name} with its {repeats.with_noun("repeat")}" }
 }
 
-fn offending_rows(
-  table: Table,
-  file: TableFile,
-  reference: Reference,
-  max_rows: Size,
-) -> List<Text> {
+fn offending_rows(table: Table, file: TableFile, reference: Reference) -> List<Int> {
   // The rows that are found now are the ones that the profile counted.
   claim every offenders.of_reference returned rows {
     every versions: Versions {
@@ -130,10 +137,5 @@ fn offending_rows(
     }
   }
 
-  if max_rows == 0 { return [] }
-  column = table.columns[reference.column]
-  rows = offenders.of_reference(column, file.read_column(reference.target_column))
-  display.first_few(rows, max_rows, row => {
-    "row {row + 1} has no match for {display.cell(column, row)}: {display.row(table, row)}"
-  })
+  offenders.of_reference(table.columns[reference.column], file.read_column(reference.target_column))
 }
