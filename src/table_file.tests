@@ -48,9 +48,9 @@ data Unchecked { name: Text = "a", values: List<Text>, codes: List<u32> }
 Unchecked is Bytes
 
 // Writes a table of one column, whose checksums are right whatever it holds.
-fn save_unchecked(row_count: Size, column: Unchecked) {
+fn save_unchecked(row_count: Size, column: Unchecked, missing_count: Size = 0) {
   encoded = bytes.encode(column)
-  summary = ColumnSummary { name: "a", value_count: column.values.size, missing_count: 0 }
+  summary = ColumnSummary { name: "a", value_count: column.values.size, missing_count }
   block = Block { column: summary, size: encoded.size, digest: sha256.sha256(encoded) }
   io.save("t", envelope.wrap(label, bytes.encode(Header { row_count, blocks: [block] })) + encoded)
 }
@@ -65,6 +65,18 @@ test "a file that makes no sense is damaged, even if its checksums are right" {
   expect load("t") fails Damaged { path: "t" }
   io.save("t", envelope.wrap(label, "not a header"))
   expect load("t") fails Damaged { path: "t" }
+}
+
+test "a header that miscounts a column's cells is damaged" {
+  column = Unchecked { values: ["x"], codes: [1, 1] }
+  save_unchecked(2, column, missing_count: 1)
+  expect load("t") fails Damaged { path: "t" }
+
+  // A search for references reads single columns, and goes by the header alone for the others.
+  save_unchecked(1, column)
+  expect open("t").read_column(0) fails Damaged { path: "t" }
+  save_unchecked(2, column, missing_count: 2)
+  expect open("t") fails Damaged { path: "t" }
 }
 
 // This is what `reads_agree` takes for granted. If real files didn't meet it, the claims that have
