@@ -92,6 +92,12 @@ pub fn open(path: Path) -> TableFile {
     }
   }
 
+  claim if succeeds {
+    every block in result.header.blocks {
+      block.column.value_count + block.column.missing_count <= result.header.row_count
+    }
+  }
+
   file = io.open(path)
   damaged = Damaged { path: file.name }
   prefix = file.read_exact(0, envelope.prefix_size) else fail damaged
@@ -121,6 +127,13 @@ pub fn TableFile.read_column(self, index: Int) -> Column {
         and sha256.sha256(found) == stated.digest
         and bytes.try_decode<Column>(found) == result
     }
+  }
+
+  // What the header says of it is true, whoever wrote the file.
+  claim if succeeds {
+    @header.blocks.get(index) is some(stated)
+      and stated.column.describes(result)
+      and result.codes.size == @header.row_count
   }
 
   block = @header.blocks[index]
