@@ -26,7 +26,7 @@
 - Importing the same rows in the same order isn't a change, and keeps the findings.
 - A new tolerance starts each table again. A new `--max-columns` keeps what was found. A report uses the settings that each table was last profiled with.
 - Findings that were copied or moved from another table's name are discarded. Old ones that don't name their table are kept, and the next profile names them.
-- Damaged findings are discarded. A damaged table stops any command that reads it, until it's imported again or dropped. A column whose values are out of order, repeated or unused, or whose codes are out of range, counts as damaged even if its checksum is right.
+- Damaged findings are discarded. A damaged table stops any command that reads it, until it's imported again or dropped. A column whose values are out of order, repeated or unused, or whose codes are out of range, or that isn't as the file's header describes it, counts as damaged even if its checksum is right.
 - A dump with a malformed row, a wrong number of cells, or an empty or repeated column name is refused whole. Blank lines are skipped, except in a table of one column, where they're missing values.
 - The folders tables/ and findings/ in a database are the program's own, so an import refuses a FILE that's in either.
 - A table's name can't be empty, begin with a dot, or have a slash or a control character. A table has at most 4,294,967,294 rows, since the format numbers them in 32 bits.

@@ -55,6 +55,19 @@ pub spec fn ColumnSummary.describes(self, column: Column) -> Bool {
     and @missing_count == column.codes.size - column.present_count()
 }
 
+fn summarize(column: Column) -> ColumnSummary {
+  ColumnSummary {
+    name: column.name,
+    value_count: column.values.size,
+    missing_count: column.missing_count(),
+  }
+}
+
+// Each different value takes a row, and so does each missing one.
+fn Header.has_enough_rows(self) -> Bool {
+  @blocks.all(block => block.column.value_count + block.column.missing_count <= @row_count)
+}
+
 pub fn save(path: Path, table: Table) {
   (header, blocks) = encode(table)
   io.save_with(path, add => {
@@ -69,12 +82,7 @@ fn encode(table: Table) -> (Header, List<List<u8>>) {
   var header = Header { row_count: table.row_count, blocks: [] }, encoded = List<List<u8>>()
   for column in table.columns {
     block = bytes.encode(column)
-    summary = ColumnSummary {
-      name: column.name,
-      value_count: column.values.size,
-      missing_count: column.missing_count(),
-    }
-
+    summary = summarize(column)
     header.blocks.push(Block { column: summary, size: block.size, digest: sha256.sha256(block) })
     encoded.push(block)
   }
@@ -108,6 +116,7 @@ pub fn open(path: Path) -> TableFile {
   contents = envelope.unwrap(label, wrapped) else fail damaged
   header = bytes.try_decode<Header>(contents) else fail damaged
   if header.blocks.sum(block => i128(block.size)) != file.size() - header_size { fail damaged }
+  if not header.has_enough_rows() { fail damaged }
   TableFile { file, header, header_size, fingerprint: sha256.sha256(contents) }
 }
 
@@ -140,7 +149,9 @@ pub fn TableFile.read_column(self, index: Int) -> Column {
   start = @header_size + @header.blocks[..index].sum(earlier => earlier.size)
   encoded = @file.read_exact(start, block.size) else fail @damaged()
   if sha256.sha256(encoded) != block.digest { fail @damaged() }
-  bytes.try_decode<Column>(encoded) else fail @damaged()
+  column = bytes.try_decode<Column>(encoded) else fail @damaged()
+  if column.codes.size != @row_count() or summarize(column) != block.column { fail @damaged() }
+  column
 }
 
 pub fn TableFile.read_table(self) -> Table {
@@ -162,10 +173,7 @@ pub fn TableFile.read_table(self) -> Table {
     columns.push(@read_column(index))
   }
 
-  if row_count > tables.max_rows or columns.any(column => column.codes.size != row_count) {
-    fail @damaged()
-  }
-
+  if row_count > tables.max_rows { fail @damaged() }
   Table { row_count, columns }
 }
 
