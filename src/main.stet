@@ -149,6 +149,10 @@ fn list_tables(folder: Path) {
 }
 
 fn run(command: Command) -> u8 {
+  claim if succeeds and command is :report(_, _) {
+    last report.print returned is_finished and result == if is_finished { 0 } else { 3 }
+  }
+
   match command {
     :import(db, name, file, options) => import_table(db.path(), name, file, options)
     :export(db, name) => export_table(db.path(), name)

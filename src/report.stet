@@ -7,6 +7,7 @@ import ./report_references
 import ./report_rules
 import ./rules { Rule }
 import ./search
+import ./table_file
 import ./tables { Table }
 
 pub table Section | title: Str {
@@ -46,36 +47,50 @@ pub spec fn omit_none(lines: [Text], table: Table, settings: Settings, are_keys:
 // is finished.
 pub fn print(folder: Path, max_rows: Size) -> Bool {
   claim if succeeds and result {
-    (every Database.load_findings returned saved { saved is :current(_) })
-      and every remaining_work returned reason { reason is none }
+    last Database.fingerprints returned listed and every name, _ in listed {
+      any print_table(_, printed, given, _) returned true { printed == name and given == listed }
+    }
+  }
+
+  claim if succeeds {
+    result == every print_table returned is_done { is_done }
   }
 
   db = database.open_to_read(folder)
   tables = db.fingerprints()
   var is_finished = true
-  for index, name in tables.keys().map(name => TableName(name)) {
-    table = db.open_unchanged(name, tables).read_table()
+  for index, name in tables.keys() {
     if index > 0 { Console.print("") }
-    Console.print("Table {display.text(name)}: {table.row_count.with_noun("row")}")
-
-    gap: Str? = match db.load_findings(name, tables) {
-      :nothing => "the table hasn't been profiled"
-      :misplaced => "the saved findings are for another table"
-      :outdated => "the table has changed since it was profiled"
-      :damaged => "the saved findings are damaged"
-      :current(progress) => {
-        print_findings(db, tables, table, progress, max_rows)
-        remaining_work(table, progress, tables)
-      }
-    }
-
-    if gap is some(reason) {
-      Console.print("  Unfinished: {reason}. Run `keyscan profile`.")
-      is_finished = false
-    }
+    if not print_table(db, TableName(name), tables, max_rows) { is_finished = false }
   }
 
   is_finished
+}
+
+// Returns whether the table's profile is finished.
+fn print_table(db: Database, name: TableName, tables: Fingerprints, max_rows: Size) -> Bool {
+  claim if succeeds {
+    last table_file.TableFile.read_table returned stored
+      and last Database.load_findings(_, name, tables) returned saved
+      and result == (saved is :current(found) and found.is_finished(stored, tables))
+  }
+
+  table = db.open_unchanged(name, tables).read_table()
+  Console.print("Table {display.text(name)}: {table.row_count.with_noun("row")}")
+
+  reason: Str = match db.load_findings(name, tables) {
+    :nothing => "the table hasn't been profiled"
+    :misplaced => "the saved findings are for another table"
+    :outdated => "the table has changed since it was profiled"
+    :damaged => "the saved findings are damaged"
+    :current(progress) => {
+      print_findings(db, tables, table, progress, max_rows)
+      remaining_work(table, progress, tables) else return true
+    }
+  }
+
+  Console.print("  Unfinished: {reason}. Run `keyscan profile`.")
+  false
 }
 
 fn remaining_work(table: Table, progress: Progress, tables: Fingerprints) -> Literal? {
