@@ -54,6 +54,18 @@ claim before report_references.Lines.add_holding(_, table, _, file, reference) {
   reference.offender_count == 0 and report_references.is_exact_now(reference, table, file)
 }
 
+// The table that it's said to refer to is the one in that file.
+claim before report_references.target_text(name, file, _) {
+  last database.Database.fingerprints returned current and current.get(name) == file.fingerprint
+}
+
+// No near miss is listed among the references that hold.
+claim before report.print_section(section, lines) {
+  if section is :references {
+    last report_references.lines returned found and lines == found.likely
+  }
+}
+
 claim before report_references.Lines.add_near_miss(_, table, _, file, reference, _) {
   reference.offender_count > 0 and report_references.is_exact_now(reference, table, file)
 }

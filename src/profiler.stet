@@ -47,11 +47,26 @@ pub fn profile(folder: Path, settings: Settings, save_every: Duration) {
     }
   }
 
+  // It passes over no table.
+  claim if succeeds {
+    last Database.fingerprints returned listed and every name, _ in listed {
+      any Profiler.profile_table(used, done) returned _ {
+        done == name and used.settings == settings
+      }
+    }
+  }
+
   db = database.open_to_read(folder)
   _turn = db.lock_findings()
   tables = db.fingerprints()
   var profiler = Profiler { db, tables, settings, save_every, saved_at: Clock.monotonic() }
-  for name in tables.keys() {
+  for at, name in tables.keys() {
+    invariant every passed in tables.keys()[..at] {
+      any Profiler.profile_table(used, done) returned _ {
+        done == passed and used.settings == settings
+      }
+    }
+
     invariant every versions: Versions {
       if is_disk_faithful(versions) { profiler.has_right_targets(versions) }
     }
@@ -75,10 +90,11 @@ fn Profiler.profile_table(edit self, name: TableName) {
     }
   }
 
-  // It ends by saving a finished search, for the tables as they are now.
+  // It ends by saving a finished search, for the tables as they are now and the user's settings.
   claim if succeeds {
     last Database.save_findings(_, owner, findings) returned _
       and owner == name
+      and findings.settings == old @settings
       and is_current(findings, name, old @tables)
       and last TableFile.read_table returned searched_table
       and findings.is_finished(searched_table, old @tables)
