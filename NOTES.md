@@ -5,6 +5,8 @@
 - **Are two missing values equal?** In keys and dependencies they are, so a column with two gaps doesn't identify rows, though SQL's UNIQUE would allow it. In references, rows with no value are left out, as in SQL.
 - **How small is a small combination, and how near is a near miss?** Up to 3 columns and 1% of the rows, unless the user says otherwise.
 - **May a reference have several columns?** SPEC.md speaks of value lists, so only references from one column to one column are looked for.
+- **Can the database's folder come from someone who isn't trusted?** It's taken to be the user's own. A forged findings file with a right checksum can make the report list a false key, or panic. Removing findings/ and profiling again cures that. The alternative is to check every rule again in each report, which costs a scan for each and still wouldn't notice a rule that was left out.
+- **May a database share its folder with other files?** It may, but any file in its tables/ counts as a table, so an import or a drop of that name replaces or removes it. That's also how a damaged table is mended. The alternative is to mark a database's folder, and refuse an unmarked one that isn't empty.
 
 ## Rules that must always hold
 1. A rule is reported as holding only after every row has been checked.

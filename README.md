@@ -33,7 +33,7 @@ The report ends with:
 | `report DB` | Prints what has been found, even while a profile runs. It lists up to `--rows` (10) offending rows for each near miss, or `--all-rows`. |
 | `tables DB`, `export DB TABLE`, `drop DB TABLE` | List the tables and their columns, print one as CSV, or remove one. |
 
-The exit code is 1 for a failure, 2 for a wrong command line, and 3 for a report whose profile is unfinished.
+The exit code is 1 for a failure, 2 for a wrong command line, and 3 for a report whose profile is unfinished. If standard output can't be written, it's 101, or 1 for `export`.
 
 ## What it reports
 
@@ -53,21 +53,23 @@ The claims about a whole run are at the top of src/main.stet.
 - A column keeps the cells that it was given. Its values are in order, different and each in use, and its codes are in range, so a rule holds of the codes just if it holds of the cells.
 - A search records just the keys, dependencies and near misses that are described above, among the combinations that it has passed. So samples and earlier findings lose no rule, wherever it stops and resumes. The same goes for the references between two tables.
 - The rows that are found for a near key or dependency each break it together with a row that stays. It holds without them, and wouldn't without fewer. For a reference, they're just the rows whose value no row of the target has.
-- Saved findings are only loaded if their table still has the fingerprint that they were saved with, and references only if their target does too. Findings whose fingerprints all match decode as they were encoded.
-- A report only counts as finished if each table that it looked at had current findings, with no combination or other table left to search.
+- Saved findings are only loaded if they don't name another table and their table still has the fingerprint that they were saved with, and references only if their target does too. Findings that match in all of that decode as they were encoded.
+- A report that doesn't fail counts as finished just if every table that was found in the folder has current findings, with no combination or other table left to search. Otherwise its exit code is 3.
+- A profile that succeeds has saved a finished search, with the settings that it was given, for every table that was found in the folder.
 
 **Proved, if the files can be trusted.** These take for granted that every header and column which is read under one fingerprint belongs to one table, and that any findings which are read were right when they were saved. The first point below shows that a profile only saves such findings, but a forged file with a valid checksum would be believed.
-- Whenever a profile saves, the findings are right for the tables whose fingerprints they carry, including the targets that it kept from earlier tables. When it's done with a table, it has saved a finished search.
+- Whenever a profile saves, the findings are right for the tables whose fingerprints they carry, including the targets that it kept from earlier tables.
 - Each line that's passed for printing under "Keys" or "Dependent columns" begins with a rule that holds for every two rows and has no spare column. So no listed key contains a smaller key. Once the search is finished, those lines leave out none that's described above.
-- A reference is only worded as holding if each row that has a value has a match in the target.
+- A reference is only counted among those that hold if each row that has a value has a match in the table that it names. Only such references are passed for printing under "Likely references".
 - A near miss's saved count is exact, and the report finds that many rows for it.
 
 **Checked on every call.**
 - Each key or dependency is checked again on every row before it's recorded as holding, by separate code that's proved too. If they ever disagreed, the program would stop.
-- A table's checksums, and the rules about a column's values and codes, are checked as it's read.
+- A table's checksums, the rules about a column's values and codes, and what the header says of the column, are checked as it's read.
 
 **Only tested.**
 - That a CSV file's cells reach the columns, that a table reads back as it was stored, and that a changed table gets a new fingerprint, which is a SHA-256 over its contents.
-- The report's wording and printing, that it covers every table, and that it shows every reference and near miss that was saved, once and under the right heading. Whole reports are compared with a profiler that tries everything.
+- That every table in the folder is found.
+- The report's wording and printing, including that a near miss says "except", that no section is skipped, and that it shows every reference and near miss that was saved, once and under the right heading. Whole reports are compared with a profiler that tries everything.
 - That commands end and don't crash, that files are replaced whole, and that a resumed profile keeps its work and prints its lines in the same order. The tests simulate kills, power cuts, failing disks and commands that run at once, and kill a real profile of a million rows.
 - Which references count as likely, and which rules as "perhaps by chance". Those are guesses.
