@@ -116,7 +116,6 @@ pub fn read_targets(file: TableFile, tolerance: Tolerance) -> List<Target> {
     limit = allowance(tolerance, file.row_count() - summary.missing_count)
     if summary.value_count > 0 and repeat_count(file, column) <= limit {
       cells = file.read_column(column)
-      proof tables.values_ascend(cells)
       targets.push(Target { column, values: cells.values })
     }
   }

@@ -50,6 +50,7 @@ proof fn spare_column_is_unwanted(
   require is_combination(left, table.columns.size)
   claim not is_wanted(table, tolerance, left, right)
 
+  // A rule isn't wanted if some of its columns would do, so it's enough to find such columns.
   unfold is_wanted(table, tolerance, left, right)
   mending.none_if_it_holds(table, finding.rule.left, finding.rule.right)
   if finding.rule.right is some(spare) {
