@@ -78,6 +78,38 @@ test "a dump may be beside the database's files" with scenarios {
   with_people(() => expect output_of("import . people people.csv") == "people: imported 3 rows\n")
 }
 
+fn has_own_files(folder: Str) -> CommandResult {
+  failure("{folder} has files of its own in tables/ or findings/, so choose another folder")
+}
+
+fn no_database(folder: Str) -> CommandResult {
+  failure("{folder} isn't a database, so import a table first")
+}
+
+const schema = "CREATE TABLE orders (id integer);\n"
+
+test "a project's own tables/ isn't taken for a database's" with scenarios {
+  folder = each("shop", ".")
+  path = Text("{folder}/tables/orders.sql".trim_prefix("./"))
+  files: List<(Str, [u8])> = [(path, schema), ("orders.csv", "id\n1\n2\n")]
+  scenarios.run(main, autostart: false, files: files, () => {
+    expect run_command("import {folder} orders orders.csv") == has_own_files(folder)
+    expect run_command("drop {folder} orders.sql") == no_database(folder)
+    expect run_command("profile {folder}") == no_database(folder)
+    expect scenarios.read_file(path) == schema
+  })
+}
+
+test "a user's notes in findings/ aren't overwritten" with scenarios {
+  notes = "Ask why totals differ.\n"
+  scenarios.run(main, autostart: false, () => {
+    scenarios.write_file("audit/findings/orders", notes)
+    expect run_command("import audit orders", input: "id\n1\n2\n") == has_own_files("audit")
+    expect run_command("profile audit") == no_database("audit")
+    expect scenarios.read_file("audit/findings/orders") == notes
+  })
+}
+
 test "a damaged table is reported, and can be imported again" with scenarios {
   with_people(() => {
     scenarios.write_file("db/tables/people", "id,name\n")
