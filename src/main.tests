@@ -110,6 +110,86 @@ test "a user's notes in findings/ aren't overwritten" with scenarios {
   })
 }
 
+table Place | path: Str     | is_in_the_way: Bool {
+  top       | "db"          | false
+  other     | "db/dumps"    | false
+  tables    | "db/tables"   | true
+  findings  | "db/findings" | true
+}
+
+table FileName   | path: Str {
+  like_a_table   | "people"
+  ordinary       | "people.sql"
+  hidden         | ".gitkeep"
+  like_a_save    | ".people.5febfa3518d4930e.saving~"
+  in_a_subfolder | "old/people"
+}
+
+table Contents | text: Str {
+  empty        | ""
+  ordinary     | schema
+  like_a_table | "KSTABLE1" + schema + schema
+}
+
+data UsersFile { place: Place, name: FileName, contents: Contents }
+
+table Step     | arguments: Str {
+  import_file  | "import db people people.csv"
+  import_input | "import db people.sql"
+  export       | "export db people"
+  drop         | "drop db people"
+  drop_other   | "drop db people.sql"
+  list         | "tables db"
+  profile      | "profile db"
+  report       | "report db"
+}
+
+data DiskContents { files: Map<Text, List<u8>>, folders: Set<Text> }
+
+fn disk_contents() -> DiskContents {
+  scenarios.main_host().edit_disk(disk => {
+    DiskContents { files: disk.files, folders: Set.of(disk.folders.keys()) }
+  })
+}
+
+fn make_folder(path: Str) {
+  scenarios.main_host().edit_disk(disk => { disk.folders[path] = true })
+}
+
+test "whatever a folder has in it, no commands replace or remove any of that" (
+  own: (UsersFile?, UsersFile?),
+  empty_folders: List<Place>,
+  steps: [Step; 6],
+) with scenarios {
+  set_time_limit(120s)
+  scenarios.run(main, autostart: false, () => {
+    scenarios.write_file("people.csv", people)
+    for place in empty_folders { make_folder(place.path) }
+    files = [own.0, own.1].filter_map(file => file)
+    for file in files {
+      scenarios.write_file("{file.place.path}/{file.name.path}", file.contents.text)
+    }
+
+    original = disk_contents()
+    var is_database = false
+    for step in steps {
+      result = run_command(step.arguments, input: people)
+      if step is not :import_file | :import_input {
+        expect (result == no_database("db")) == (not is_database)
+      } else if files.any(file => file.place.is_in_the_way) {
+        expect result == has_own_files("db")
+      } else {
+        expect result.exit_code == 0
+        is_database = true
+      }
+
+      now = disk_contents()
+      expect is_database or now == original
+      for path, contents in original.files { expect now.files.get(path) == contents }
+    }
+  })
+}
+
 test "a damaged table is reported, and can be imported again" with scenarios {
   with_people(() => {
     scenarios.write_file("db/tables/people", "id,name\n")
