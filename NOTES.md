@@ -6,7 +6,6 @@
 - **How small is a small combination, and how near is a near miss?** Up to 3 columns and 1% of the rows, unless the user says otherwise.
 - **May a reference have several columns?** SPEC.md speaks of value lists, so only references from one column to one column are looked for.
 - **Can the database's folder come from someone who isn't trusted?** It's taken to be the user's own. A forged findings file with a right checksum can make the report list a false key, or panic. Removing findings/ and profiling again cures that. The alternative is to check every rule again in each report, which costs a scan for each and still wouldn't notice a rule that was left out.
-- **May a database share its folder with other files?** It may, but any file in its tables/ counts as a table, so an import or a drop of that name replaces or removes it. That's also how a damaged table is mended. The alternative is to mark a database's folder, and refuse an unmarked one that isn't empty.
 
 ## Rules that must always hold
 1. A rule is reported as holding only after every row has been checked.
@@ -16,6 +15,7 @@
 5. A profile that was killed and resumed gives the same report as one that ran straight through, and an unfinished report says that it's unfinished.
 6. The offending rows of a near miss really break it, and mending just those would make it hold.
 7. A table is stored whole or not at all, and reads back as it was imported, or is reported as damaged.
+8. No command replaces or removes a file in a folder that isn't a database, or one that was already there when a new database was made.
 
 ## Other rules
 - Values are compared as exact text, so `1`, `01` and `1.0` differ.
@@ -31,6 +31,8 @@
 - Damaged findings are discarded. A damaged table stops any command that reads it, until it's imported again or dropped. A column whose values are out of order, repeated or unused, or whose codes are out of range, or that isn't as the file's header describes it, counts as damaged even if its checksum is right.
 - A dump with a malformed row, a wrong number of cells, or an empty or repeated column name is refused whole. Blank lines are skipped, except in a table of one column, where they're missing values.
 - The folders tables/ and findings/ in a database are the program's own, so an import refuses a FILE that's in either.
+- Hidden files, links and empty subfolders in tables/ or findings/ all stop a first import. So does a plain file that's named tables or findings, with "it isn't a folder". A folder is refused before the dump is read.
+- In a database that has no mark, a table counts as sound if it's a plain file whose header is undamaged and accounts for its size.
 - A table's name can't be empty, begin with a dot, or have a slash or a control character. A table has at most 4,294,967,294 rows, since the format numbers them in 32 bits.
 - A drop also removes the hidden files that killed imports and profiles have left.
 - An import or a drop waits for running profiles and reports, and profiles take turns. If another program replaces a table that a profile or report has yet to read, that command fails.

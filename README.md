@@ -35,6 +35,14 @@ The report ends with:
 
 The exit code is 1 for a failure, 2 for a wrong command line, and 3 for a report whose profile is unfinished. If standard output can't be written, it's 101, or 1 for `export`.
 
+## The database's folder
+
+A folder becomes a database by its first import, which marks it with an empty folder, tables/.keyscan-database. The import is refused if tables/ or findings/ already has anything in it, and no other command accepts a folder that isn't a database. Files elsewhere in the folder are left alone. A database stays one even if all its tables are damaged or dropped.
+
+**Keep your own files out of a database's tables/ and findings/.** A file that's put there later, or that's in a database from before there were marks, is taken for a table or its findings. An import, a drop or a profile may replace or remove it.
+
+A folder with no mark is taken for such an older database if its tables/ has a sound table of keyscan's, even one that you copied there. Its next import or drop marks it.
+
 ## What it reports
 
 - A **key** tells all the rows apart, and a **dependency** is columns that determine another. Neither is listed if some of its columns would do. Nor is a dependency on a key.

@@ -1,6 +1,8 @@
 // A database is a folder, with a file for each table in tables/, and one for what's known about it
 // in findings/. Runs that only read the tables share a lock on the folder, so that they see the
 // same tables from start to end. A file is only ever replaced whole.
+//
+// A user's own folder may have a tables/ or a findings/ too, so the first import leaves a mark.
 import file_trees
 import io
 import ./progress { Fingerprints, Progress, Saved }
@@ -19,13 +21,51 @@ fn is_table_name(name: Str) -> Bool {
 
 pub type NotFound = database(Text) | table(Text)
 
+// The folder isn't a database, and its tables/ or findings/ has something in it.
+pub data Occupied { folder: Text }
+
 pub type Database { folder: Path, lock: io.Lock }
 
 pub fn open_to_read(folder: Path) -> Database { open(folder, is_shared: true) }
 
 fn open(folder: Path, is_shared: Bool) -> Database {
-  if not io.exists("{folder}/tables") { fail NotFound.database(folder.display()) }
-  Database { folder, lock: io.lock("{folder}/", shared: is_shared) }
+  not_found = NotFound.database(folder.display())
+  if not is_folder("{folder}/tables") { fail not_found }
+  lock = io.lock("{folder}/", shared: is_shared)
+  if not is_database(folder) { fail not_found }
+  Database { folder, lock }
+}
+
+// One that was made before there were marks is known by its tables. Lock the folder first, or a
+// drop could mark it and remove its last table between the two looks.
+fn is_database(folder: Path) -> Bool {
+  is_folder(mark_path(folder)) or names_in("{folder}/tables").any(name => {
+    is_table_name(name) and table_file.has_sound_header("{folder}/tables/{name}")
+  })
+}
+
+// The mark is an empty folder, since that's made in one step: a kill can't leave part of one, to be
+// taken for a file of the user's. It's in tables/, where the name is known to be free, and it stays
+// when findings/ is removed.
+fn mark_path(folder: Path) -> Path { "{folder}/tables/.keyscan-database" }
+
+fn mark(folder: Path) {
+  io.make_folders("{folder}/tables")  // This syncs it, even if a killed import made it.
+  io.make_folders(mark_path(folder))
+}
+
+// Lets an import fail before it has read its dump. `save_table` checks again.
+pub fn check_can_import(folder: Path) {
+  if not is_folder(folder) { return }
+  _lock = io.lock("{folder}/", shared: true)
+  fail_if_occupied(folder)
+}
+
+fn fail_if_occupied(folder: Path) {
+  if is_database(folder) { return }
+  if not names_in("{folder}/tables").is_empty() or not names_in("{folder}/findings").is_empty() {
+    fail Occupied { folder: folder.display() }
+  }
 }
 
 // Whether the file is one that the database's commands may replace or remove. `io.is_within` won't
@@ -38,13 +78,16 @@ pub fn owns(folder: Path, file: Path) -> Bool {
 
 // Makes the database if it's new, and replaces any table of that name.
 pub fn save_table(folder: Path, name: TableName, table: Table) {
-  io.make_folders("{folder}/tables")
-  database = open(folder, is_shared: false)
+  io.make_folders(folder)
+  database = Database { folder, lock: io.lock("{folder}/") }
+  fail_if_occupied(folder)
+  mark(folder)
   table_file.save(database.table_path(name), table)
 }
 
 pub fn drop_table(folder: Path, name: TableName) {
   database = open(folder, is_shared: false)
+  mark(folder)  // One that has no mark yet may be about to lose its last sound table.
   was_there = io.exists(database.table_path(name))
   io.remove(database.table_path(name))
 
@@ -62,6 +105,8 @@ fn remove_unfinished_saves(folder: Path) {
     if file_trees.is_unfinished(name) and not is_table_name(name) { io.remove("{folder}/{name}") }
   }
 }
+
+fn is_folder(path: Path) -> Bool { io.stat(path)?.kind is some(:folder) }
 
 fn names_in(folder: Path) -> List<Text> {
   io.list_names(folder) catch io.Error { reason: :missing, .. } { [] }

@@ -133,6 +133,7 @@ fn read_dump(file: cli.File?, separator: Separator) -> Table {
 data DumpInDatabase { path: Text }
 
 fn import_table(folder: Path, name: TableName, file: cli.File?, options: ImportOptions) {
+  database.check_can_import(folder)
   if file is some(dump) and database.owns(folder, dump.path()) {
     fail DumpInDatabase { path: dump.path().display() }
   }
@@ -193,6 +194,9 @@ fn main() -> u8 {
         "{dump.path} is among the database's own files, so choose another folder"
       }
       table_file.Damaged(damaged) => "{damaged.path} is damaged, so import that table again"
+      database.Occupied(occupied) => {
+        "{occupied.folder} has files of its own in tables/ or findings/, so choose another folder"
+      }
       database.NotFound(:database(folder)) => "{folder} isn't a database, so import a table first"
       database.NotFound(:table(name)) => "there's no table named {name}"
     }

@@ -66,11 +66,18 @@ test "mistakes are reported, and change nothing" with scenarios {
 
 test "a dump is refused if it's among the files that the database replaces" with scenarios {
   dump = each("d/tables/people", "./d/tables/people.csv", "d/findings/people")
-  files: List<(Str, [u8])> = [(dump.trim_prefix("./"), people)]
-  scenarios.run(main, autostart: false, files: files, () => {
+  is_database = each(false, true)
+  scenarios.run(main, autostart: false, () => {
+    if is_database { _ = output_of("import d other", input: other_people) }
+    scenarios.write_file(dump.trim_prefix("./"), people)
     result = run_command("import d people {dump}")
     expect scenarios.read_file_bytes(dump.trim_prefix("./")) == people.bytes
-    expect result == failure("{dump} is among the database's own files, so choose another folder")
+    expect result
+      == if is_database {
+        failure("{dump} is among the database's own files, so choose another folder")
+      } else {
+        has_own_files("d")
+      }
   })
 }
 
@@ -93,6 +100,11 @@ test "a project's own tables/ isn't taken for a database's" with scenarios {
   path = Text("{folder}/tables/orders.sql".trim_prefix("./"))
   files: List<(Str, [u8])> = [(path, schema), ("orders.csv", "id\n1\n2\n")]
   scenarios.run(main, autostart: false, files: files, () => {
+    is_readable = each(true, false)
+    if not is_readable {
+      scenarios.main_host().edit_disk(disk => disk.denied.push(path))
+    }
+
     expect run_command("import {folder} orders orders.csv") == has_own_files(folder)
     expect run_command("drop {folder} orders.sql") == no_database(folder)
     expect run_command("profile {folder}") == no_database(folder)
@@ -122,6 +134,7 @@ table FileName   | path: Str {
   ordinary       | "people.sql"
   hidden         | ".gitkeep"
   like_a_save    | ".people.5febfa3518d4930e.saving~"
+  like_the_mark  | ".keyscan-database"
   in_a_subfolder | "old/people"
 }
 
@@ -170,6 +183,9 @@ test "whatever a folder has in it, no commands replace or remove any of that" (
       scenarios.write_file("{file.place.path}/{file.name.path}", file.contents.text)
     }
 
+    // The fake disk only lists the folders above those once a command has used it.
+    expect run_command("tables elsewhere") == no_database("elsewhere")
+
     original = disk_contents()
     var is_database = false
     for step in steps {
@@ -184,9 +200,81 @@ test "whatever a folder has in it, no commands replace or remove any of that" (
       }
 
       now = disk_contents()
-      expect is_database or now == original
+      if not is_database { expect now == original }
       for path, contents in original.files { expect now.files.get(path) == contents }
     }
+  })
+}
+
+test "a file that arrives while the first import reads its dump is left alone" with scenarios {
+  scenarios.run(main, autostart: false, () => {
+    importing = scenarios.start_command("import db people")
+    importing.type_text(people)
+    scenarios.wait(1s)
+
+    path = each("db/tables/people", "db/findings/people")
+    scenarios.write_file(path, schema)
+    importing.close_input()
+    expect importing.wait_for_exit(1m) == 1 and importing.stderr() == has_own_files("db").stderr
+    expect scenarios.read_file(path) == schema
+  })
+}
+
+test "whatever stops a first import, it can be run again" with scenarios {
+  set_time_limit(120s)
+  scenarios.run(main, autostart: false, () => {
+    simulate(() => { _ = run_command("import db people", input: people) })
+
+    _ = output_of("import db people", input: people)
+    scenarios.power_loss()
+    expect output_of("export db people") == people
+  })
+}
+
+// Leaves the database as it would be if it had been made before there were marks.
+fn remove_mark() {
+  scenarios.main_host().edit_disk(disk => {
+    expect disk.folders.swap_remove("db/tables/.keyscan-database") is not none
+  })
+}
+
+test "a database with no mark opens, with its findings, and reading it changes nothing"
+    with scenarios {
+  with_people(() => {
+    _ = output_of("profile db")
+    printed = output_of("report db")
+    remove_mark()
+
+    original = disk_contents()
+    expect output_of("report db") == printed and output_of("export db people") == people
+    expect disk_contents() == original
+    expect output_of("profile db") == work("people", 0, "0 tables")
+  })
+}
+
+test "a database stays one when all its tables are damaged or dropped" with scenarios {
+  with_people(() => {
+    _ = output_of("import db other other.csv")
+    _ = output_of("profile db")
+    if each(false, true) { remove_mark() }
+
+    scenarios.write_file("db/tables/other", "")
+    _ = output_of("drop db people")
+    _ = output_of("import db other other.csv")
+    expect output_of("export db other") == other_people
+
+    scenarios.write_file("db/tables/other", "")
+    _ = output_of("drop db other")
+    expect output_of("tables db") == ""
+  })
+}
+
+test "an import marks a database that had no mark" with scenarios {
+  with_people(() => {
+    remove_mark()
+    _ = output_of("import db people other.csv")
+    scenarios.write_file("db/tables/people", "")
+    expect output_of("drop db people") == ""
   })
 }
 
@@ -632,4 +720,22 @@ test "two commands at once act as if one ran after the other" (
   second: Concurrent,
 ) with scenarios {
   with_people(() => check_concurrent(first.arguments, second.arguments))
+}
+
+test "they do so while one of them marks the database" with scenarios {
+  set_time_limit(120s)
+  (first, second) = (
+    each(Concurrent.replace, Concurrent.drop, Concurrent.list),
+    each(Concurrent.add, Concurrent.drop),
+  )
+  is_new = each(false, true)
+  files: List<(Str, [u8])> = [("people.csv", people), ("other.csv", other_people)]
+  scenarios.run(main, autostart: false, files: files, () => {
+    if not is_new {
+      _ = output_of("import db people people.csv")
+      remove_mark()
+    }
+
+    check_concurrent(first.arguments, second.arguments)
+  })
 }

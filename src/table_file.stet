@@ -110,7 +110,7 @@ pub fn open(path: Path) -> TableFile {
   damaged = Damaged { path: file.name }
   prefix = file.read_exact(0, envelope.prefix_size) else fail damaged
   header_size = envelope.stated_size(prefix) else fail damaged
-  if header_size > file.size() { fail damaged }
+  if not prefix.starts_with(label) or header_size > file.size() { fail damaged }
 
   wrapped = file.read_exact(0, header_size) else fail damaged
   contents = envelope.unwrap(label, wrapped) else fail damaged
@@ -118,6 +118,18 @@ pub fn open(path: Path) -> TableFile {
   if header.blocks.sum(block => i128(block.size)) != file.size() - header_size { fail damaged }
   if not header.has_enough_rows() { fail damaged }
   TableFile { file, header, header_size, fingerprint: sha256.sha256(contents) }
+}
+
+// Anything may be at the path, such as a pipe, a link, or a file that the user may not read.
+pub fn has_sound_header(path: Path) -> Bool {
+  {
+    if io.stat_no_follow(path)?.kind is not some(:file) { return false }
+    _ = open(path)
+    true
+  } catch e {
+    if e is io.Error(failure) and failure.reason != :denied { fail failure }
+    false
+  }
 }
 
 pub fn TableFile.row_count(self) -> Size { @header.row_count }
