@@ -64,6 +64,7 @@ The claims about a whole run are at the top of src/main.stet.
 - Saved findings are only loaded if they don't name another table and their table still has the fingerprint that they were saved with, and references only if their target does too. Findings that match in all of that decode as they were encoded.
 - A report that doesn't fail counts as finished just if every table that was found in the folder has current findings, with no combination or other table left to search. Otherwise its exit code is 3.
 - A profile that succeeds has saved a finished search, with the settings that it was given, for every table that was found in the folder.
+- Nothing is saved or removed until a check has said that the folder is a database or, for an import, that its tables/ and findings/ have nothing in them. The checks themselves are only tested.
 
 **Proved, if the files can be trusted.** These take for granted that every header and column which is read under one fingerprint belongs to one table, and that any findings which are read were right when they were saved. The first point below shows that a profile only saves such findings, but a forged file with a valid checksum would be believed.
 - Whenever a profile saves, the findings are right for the tables whose fingerprints they carry, including the targets that it kept from earlier tables.
@@ -78,6 +79,7 @@ The claims about a whole run are at the top of src/main.stet.
 **Only tested.**
 - That a CSV file's cells reach the columns, that a table reads back as it was stored, and that a changed table gets a new fingerprint, which is a SHA-256 over its contents.
 - That every table in the folder is found.
+- That a database is told from a folder of yours, that the files which were there before it stay as they were, and that a first import can be run again after a kill.
 - The report's wording and printing, including that a near miss says "except", that no section is skipped, and that it shows every reference and near miss that was saved, once and under the right heading. Whole reports are compared with a profiler that tries everything.
 - That commands end and don't crash, that files are replaced whole, and that a resumed profile keeps its work and prints its lines in the same order. The tests simulate kills, power cuts, failing disks and commands that run at once, and kill a real profile of a million rows.
 - Which references count as likely, and which rules as "perhaps by chance". Those are guesses.

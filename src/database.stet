@@ -62,10 +62,13 @@ pub fn check_can_import(folder: Path) {
 }
 
 fn fail_if_occupied(folder: Path) {
-  if is_database(folder) { return }
-  if not names_in("{folder}/tables").is_empty() or not names_in("{folder}/findings").is_empty() {
+  if not is_database(folder) and not is_vacant(folder) {
     fail Occupied { folder: folder.display() }
   }
+}
+
+fn is_vacant(folder: Path) -> Bool {
+  names_in("{folder}/tables").is_empty() and names_in("{folder}/findings").is_empty()
 }
 
 // Whether the file is one that the database's commands may replace or remove. `io.is_within` won't

@@ -70,6 +70,17 @@ claim before report_references.Lines.add_near_miss(_, table, _, file, reference,
   reference.offender_count > 0 and report_references.is_exact_now(reference, table, file)
 }
 
+// Nothing is saved or removed until the folder has been found to be a database, or, by an import,
+// to have nothing in the way of one.
+claim before io.remove(_, _) { last database.is_database returned true }
+claim before database.Database.save_findings(_, _, _) { last database.is_database returned true }
+
+claim before database.mark(folder) {
+  last database.is_database(folder) returned true or last database.is_vacant(folder) returned true
+}
+
+claim before table_file.save(_, _) { database.mark returned _ }
+
 claim never uses files except [
   files.read,
   io.lock,
