@@ -77,6 +77,7 @@ The claims about a whole run are at the top of src/main.stet.
 - A table's checksums, the rules about a column's values and codes, and what the header says of the column, are checked as it's read.
 
 **Only tested.**
+- That each `--separator` splits at its own character and no other.
 - That a CSV file's cells reach the columns, that a table reads back as it was stored, and that a changed table gets a new fingerprint, which is a SHA-256 over its contents.
 - That every table in the folder is found.
 - That a database is told from a folder of yours, that the files which were there before it stay as they were, and that a first import can be run again after a kill.

@@ -48,6 +48,38 @@ test "tables are imported, listed, exported, replaced and dropped" with scenario
   })
 }
 
+// Each --separator, and the character that its name means.
+const separators: List<(Text, Text)> = [
+  ("comma", ","),
+  ("semicolon", ";"),
+  ("tab", "\t"),
+  ("pipe", "|"),
+]
+
+test "each separator splits at its own character, and at no other" with scenarios {
+  expect separators.size == Separator.all.size
+  (option, separator) = each(separators)
+  var others = ""
+  for byte in 0..128 {
+    c = Char(u8(byte))
+    if c is not '"' | '\r' | '\n' and "{c}" != separator { others.push_char(c) }
+  }
+
+  scenarios.run(main, autostart: false, () => {
+    dump = "a{separator}b\n{others}{separator}{others}\n"
+    _ = output_of("import db t --separator {option}", input: dump)
+    expect csv.rows(output_of("export db t"), ',') == [["a", "b"], [others, others]]
+  })
+}
+
+test "a dump with pipes keeps the other marks in its cells" with scenarios {
+  scenarios.run(main, autostart: false, () => {
+    dump = "id|note\n1|a,b\n2|c:d\te\n"
+    expect output_of("import db notes --separator pipe", input: dump) == "notes: imported 2 rows\n"
+    expect output_of("export db notes") == "id,note\n1,\"a,b\"\n2,c:d\te\n"
+  })
+}
+
 test "mistakes are reported, and change nothing" with scenarios {
   with_people(() => {
     expect run_command("import db people", input: "a,b\n1,2\n3\n")
