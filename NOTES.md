@@ -16,6 +16,7 @@
 6. The offending rows of a near miss really break it, and mending just those would make it hold.
 7. A table is stored whole or not at all, and reads back as it was imported, or is reported as damaged.
 8. No command replaces or removes a file in a folder that isn't a database, or one that was already there when a new database was made.
+9. A table's column names read back exactly as they were imported, whatever the separator.
 
 ## Other rules
 - Values are compared as exact text, so `1`, `01` and `1.0` differ.

@@ -58,7 +58,8 @@ A profile holds one table in memory, and the unique columns of the others. A mil
 The claims about a whole run are at the top of src/main.stet.
 
 **Proved.**
-- A column keeps the cells that it was given. Its values are in order, different and each in use, and its codes are in range, so a rule holds of the codes just if it holds of the cells.
+- An import names each column exactly as the CSV library read it from the header.
+- A column keeps the name and the cells that it was given. Its values are in order, different and each in use, and its codes are in range, so a rule holds of the codes just if it holds of the cells.
 - A search records just the keys, dependencies and near misses that are described above, among the combinations that it has passed. So samples and earlier findings lose no rule, wherever it stops and resumes. The same goes for the references between two tables.
 - The rows that are found for a near key or dependency each break it together with a row that stays. It holds without them, and wouldn't without fewer. For a reference, they're just the rows whose value no row of the target has.
 - Saved findings are only loaded if they don't name another table and their table still has the fingerprint that they were saved with, and references only if their target does too. Findings that match in all of that decode as they were encoded.
@@ -78,7 +79,7 @@ The claims about a whole run are at the top of src/main.stet.
 
 **Only tested.**
 - That each `--separator` splits at its own character and no other.
-- That a CSV file's cells reach the columns, that a table reads back as it was stored, and that a changed table gets a new fingerprint, which is a SHA-256 over its contents.
+- That a CSV file's cells reach the columns, that a table reads back as it was stored, column names included, and that a changed table gets a new fingerprint, which is a SHA-256 over its contents.
 - That every table in the folder is found.
 - That a database is told from a folder of yours, that the files which were there before it stay as they were, and that a first import can be run again after a kill.
 - The report's wording and printing, including that a near miss says "except", that no section is skipped, and that it shows every reference and near miss that was saved, once and under the right heading. Whole reports are compared with a profiler that tries everything.

@@ -50,6 +50,11 @@ fn Reader.accept(edit self, result: csv.LineResult) {
 }
 
 fn Reader.read_header(edit self) {
+  require @columns.is_empty()
+
+  // Each column is named exactly as its cell in the header is.
+  claim if succeeds { @columns.map(column => column.name) == @lines.row }
+
   var names = Set<Text>()
   for name in @lines.row {
     if name.is_empty() { fail @invalid("a column has no name") }

@@ -80,6 +80,30 @@ test "a dump with pipes keeps the other marks in its cells" with scenarios {
   })
 }
 
+test "column names keep their case and their spaces" with scenarios {
+  dump = "CustomerID\tcustomerid\t Full Name \n1\t7\tLee, Ann\n2\t8\ta|b;c:d\n"
+  scenarios.run(main, autostart: false, () => {
+    scenarios.write_file("handover/people.tsv", dump)
+    expect output_of("import handover People handover/people.tsv --separator tab")
+      == "People: imported 2 rows\n"
+    expect output_of("export handover People")
+      == "CustomerID,customerid, Full Name \n1,7,\"Lee, Ann\"\n2,8,a|b;c:d\n"
+  })
+}
+
+test "any column names read back exactly, whatever the separator" (drawn: List<Text>)
+    with scenarios {
+  (option, separator) = each(separators)
+  var names = drawn.filter(name => not name.is_empty())
+  names.extend(["CustomerID", "customerid", " Full Name "])
+  distinct = Set.of(names).keys()
+  header = distinct.map(name => `"` + name.replace(`"`, `""`) + `"`).join(separator)
+  scenarios.run(main, autostart: false, () => {
+    _ = output_of("import db t --separator {option}", input: header)
+    expect csv.rows(output_of("export db t"), ',') == [distinct]
+  })
+}
+
 test "mistakes are reported, and change nothing" with scenarios {
   with_people(() => {
     expect run_command("import db people", input: "a,b\n1,2\n3\n")

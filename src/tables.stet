@@ -93,7 +93,7 @@ pub fn Column.code_count(self) -> Size { @values.size + 1 }
 pub fn Column.missing_count(self) -> Size { @codes.count(code => code == missing) }
 
 // Collects a column's cells. Until `finish`, values are numbered in the order that they arrive.
-pub type ColumnBuilder { name: Text, code_by_value: Map<Text, u32>, codes: List<u32> }
+pub type ColumnBuilder { pub readonly name: Text, code_by_value: Map<Text, u32>, codes: List<u32> }
   claim every at, entry in @code_by_value.entry_list() {
     entry.value == at + 1 and @codes.has(entry.value)
   }
@@ -105,12 +105,13 @@ pub spec fn ColumnBuilder.cells(self) -> [Text?] {
 }
 
 pub fn ColumnBuilder.new(name: Str) -> ColumnBuilder {
-  claim result.cells().is_empty()
+  claim result.name == name and result.cells().is_empty()
 
   ColumnBuilder { name, code_by_value: Map(), codes: [] }
 }
 
 pub fn ColumnBuilder.add(edit self, cell: Str?) {
+  claim @name == old @name
   claim @cells().size == old @cells().size + 1
   claim every row, text in @cells() {
     if row < old @cells().size { text == (old @cells())[row] } else { text == cell }
@@ -126,6 +127,8 @@ pub fn ColumnBuilder.add(edit self, cell: Str?) {
 }
 
 pub fn ColumnBuilder.finish(take self) -> Column {
+  claim result.name == old @name
+
   // Sorting and renumbering the values changes no cell.
   claim result.codes.size == old @cells().size
   claim every row, text in old @cells() { result.text_at(row) == text }
