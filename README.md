@@ -43,6 +43,11 @@ A folder becomes a database by its first import, which marks it with an empty fo
 
 A folder with no mark is taken for such an older database if its tables/ has a sound table of keyscan's, even one that you copied there. Its next import or drop marks it.
 
+The folder is trusted, so forged findings would be believed. **If you get a database from someone else, remove its findings/ and profile again:**
+
+    rm -r DB/findings
+    keyscan profile DB
+
 ## What it reports
 
 - A **key** tells all the rows apart, and a **dependency** is columns that determine another. Neither is listed if some of its columns would do. Nor is a dependency on a key.

@@ -3,7 +3,9 @@ import codec
 import server/scenarios { CommandResult, check_all_or_nothing, check_concurrent, run_command }
 import ./facts
 import ./model { Percent }
+import ./rules { Rule }
 import ./samples { RowCount, random_table }
+import ./search { Finding }
 
 const people = "id,name\n1,Ann\n2,\n3,Ann\n"
 const other_people = "id,name\n1,Ann\n1,Bo\n"
@@ -735,6 +737,32 @@ test "findings that were saved without their table's name are kept" with scenari
     saved = codec.from_base64(nameless_findings) else panic("it's base64")
     scenarios.write_file("db/findings/people", saved)
     expect output_of("profile db") == work("people", 0, "0 tables")
+  })
+}
+
+test "removing findings/ and profiling again gets rid of forged findings" with scenarios {
+  with_people(() => {
+    _ = output_of("profile db")
+    right = output_of("report db")
+    if each(false, true) { remove_mark() }
+
+    scenarios.main_host().run_function(() => {
+      db = database.open_to_read("db")
+      :current(saved) = db.load_findings("people", db.fingerprints()) else panic("it was profiled")
+      var forged = saved
+      forged.search.findings.push(Finding {
+        rule: Rule { left: [1], right: none },
+        offender_count: 0,
+      })
+
+      db.save_findings("people", forged)
+    })
+
+    expect output_of("report db").contains("(name) is a key")
+
+    scenarios.main_host().run_function(() => io.remove_tree("db/findings"))
+    expect output_of("profile db") == work("people", 7, "1 table")
+    expect output_of("report db") == right
   })
 }
 
