@@ -1,11 +1,7 @@
 # Notes
 
 ## Open questions
-- **How does the database arrive?** SPEC.md names no format, so each table is imported from a CSV dump.
-- **Are two missing values equal?** In keys and dependencies they are, so a column with two gaps doesn't identify rows, though SQL's UNIQUE would allow it. In references, rows with no value are left out, as in SQL.
-- **How small is a small combination, and how near is a near miss?** Up to 3 columns and 1% of the rows, unless the user says otherwise.
-- **May a reference have several columns?** SPEC.md speaks of value lists, so only references from one column to one column are looked for.
-- **Can the database's folder come from someone who isn't trusted?** It's taken to be the user's own. A forged findings file with a right checksum can make the report list a false key, or panic. Removing findings/ and profiling again cures that. The alternative is to check every rule again in each report, which costs a scan for each and still wouldn't notice a rule that was left out.
+None.
 
 ## Rules that must always hold
 1. A rule is reported as holding only after every row has been checked.
@@ -20,6 +16,7 @@
 
 ## Other rules
 - Values are compared as exact text, so `1`, `01` and `1.0` differ.
+- Two missing values are equal in keys and dependencies, so a column with two gaps doesn't identify rows. In references, rows with no value are left out.
 - Rows are numbered from 1, without the header.
 - Of the rows that repeat a key, all but the first are offenders. For a dependency, they're those without their group's commonest value, and on a tie the earliest value wins.
 - A reference is likely if the column is named after the target's table or column, or has a value that isn't a whole number of 64 bits, or repeats a value in over a tenth of its rows and uses at least half as many values as the target has. Only rows that have a match count.
