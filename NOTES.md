@@ -30,7 +30,7 @@ None.
 - A dump with a malformed row, a wrong number of cells, or an empty or repeated column name is refused whole. Blank lines are skipped, except in a table of one column, where they're missing values.
 - The folders tables/ and findings/ in a database are the program's own, so an import refuses a FILE that's in either.
 - Hidden files, links and empty subfolders in tables/ or findings/ all stop a first import. So does a plain file that's named tables or findings, with "it isn't a folder". A folder is refused before the dump is read.
-- In a database that has no mark, a table counts as sound if it's a plain file whose header is undamaged and accounts for its size.
+- In a database that has no mark, a table counts as sound if it's a plain file whose header is undamaged and accounts for its size. A drop goes ahead there even if the disk is too full for the mark.
 - A table's name can't be empty, begin with a dot, or have a slash or a control character. A table has at most 4,294,967,294 rows, since the format numbers them in 32 bits.
 - A drop also removes the hidden files that killed imports and profiles have left.
 - An import or a drop waits for running profiles and reports, and profiles take turns. If another program replaces a table that a profile or report has yet to read, that command fails.

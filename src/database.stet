@@ -90,7 +90,11 @@ pub fn save_table(folder: Path, name: TableName, table: Table) {
 
 pub fn drop_table(folder: Path, name: TableName) {
   database = open(folder, is_shared: false)
-  mark(folder)  // One that has no mark yet may be about to lose its last sound table.
+
+  // One that has no mark yet may be about to lose its last sound table. But a full disk mustn't
+  // stop a drop, which is how a user makes room.
+  mark(folder) catch io.Error { reason: :full, .. } {}
+
   was_there = io.exists(database.table_path(name))
   io.remove(database.table_path(name))
 
