@@ -13,6 +13,8 @@ None.
 7. A table is stored whole or not at all, and reads back as it was imported, or is reported as damaged.
 8. No command replaces or removes a file in a folder that isn't a database, or one that was already there when a new database was made.
 9. A table's column names read back exactly as they were imported, whatever the separator.
+10. `check` calls a rule broken exactly when today's rows break it, and counts exactly its offending rows.
+11. Every plain line that `rules` prints is read by `check` as that same rule, and holds, whatever the names.
 
 ## Other rules
 - Values are compared as exact text, so `1`, `01` and `1.0` differ.
@@ -33,4 +35,8 @@ None.
 - In a database that has no mark, a table counts as sound if it's a plain file whose header is undamaged and accounts for its size. A drop goes ahead there even if the disk is too full for the mark.
 - A table's name can't be empty, begin with a dot, or have a slash or a control character. A table has at most 4,294,967,294 rows, since the format numbers them in 32 bits.
 - A drop also removes the hidden files that killed imports and profiles have left.
-- An import or a drop waits for running profiles and reports, and profiles take turns. If another program replaces a table that a profile or report has yet to read, that command fails.
+- An import or a drop waits for a running `profile`, `report`, `rules` or `check`, even one that's still reading its list, and profiles take turns. If another program replaces a table that one of those has yet to read, that command fails.
+- In a list of rules, a name needs quotes unless it has only ASCII letters, digits and `_-.@`. A bare `NULL` is read as a name. In quotes, a backslash can only begin `\"`, `\\`, `\n` or `\u{HEX}`.
+- In a list, a tab counts as a space, and a byte-order mark is skipped. A `#` line may be indented and needn't be UTF-8, but a `#` after a rule is refused. A list with no rules passes.
+- In a table of fewer than two rows, `check` finds that a key of one column holds, and that a key of several has a spare column.
+- `check` reads only the tables that its list names. If it finds one damaged after it has printed some verdicts, it exits with 1 and prints no last line.
