@@ -1,8 +1,9 @@
 // Shows names and values from the database so that they can't be mistaken for each other, or for
 // the text around them, and can't control a terminal.
+import scan { Scanner }
 import ./tables { Column, Table }
 
-const word_bytes =
+pub const word_bytes =
   ascii_set_where(c => c is 'a'..='z' | 'A'..='Z' | '0'..='9' | '_' | '-' | '.' | '@')
 
 // A plain word stands alone, and anything else is quoted.
@@ -23,6 +24,35 @@ pub fn text(raw: Str) -> Text {
   }
 
   quoted + "\""
+}
+
+// Reads what `text` wrote, after any spaces. Needless quotes make no difference.
+pub fn read_text(edit scanner: Scanner) -> Text? {
+  if not scanner.eat_token("\"") {
+    word = scanner.eat_word(word_bytes)
+    return if word.is_empty() { none } else { Text(word) }
+  }
+
+  var raw = ""
+  while not scanner.eat("\"") {
+    raw.push_char(try if scanner.eat("\\") { read_escape(edit scanner) } else { scanner.next() })
+  }
+
+  raw
+}
+
+fn read_escape(edit scanner: Scanner) -> Char? {
+  match try scanner.next() {
+    '"' => '"'
+    '\\' => '\\'
+    'n' => '\n'
+    'u' => {
+      if not scanner.eat("\{") { return none }
+      code = try scanner.eat_until('}').parse_digits(16)
+      if scanner.eat("}") { Char.of(try u32.of(code)) } else { none }
+    }
+    else => none
+  }
 }
 
 pub fn cell(column: Column, index: Int) -> Text {
