@@ -103,4 +103,13 @@ pub fn stray_rows(from: Table, column: Int, to: Table, target: Int) -> List<Int>
     .filter(row => cells(from, [column], row)[0] is some(value) and not targets.has(value))
 }
 
+pub fn unmatched_rows(from: Table, columns: [Int], to: Table, targets: [Int]) -> List<Int> {
+  known = Set.of(all_rows(to).map(row => cells(to, targets, row)))
+  present_rows(from, columns).filter(row => not known.has(cells(from, columns, row)))
+}
+
+fn present_rows(table: Table, columns: [Int]) -> List<Int> {
+  all_rows(table).filter(row => not cells(table, columns, row).has(none))
+}
+
 fn all_rows(table: Table) -> List<Int> { List.filled_by(table.row_count, row => row) }

@@ -351,7 +351,7 @@ pub fn find_strays(values: [Text], targets: [Text], limit: Size) -> List<Size>? 
 
 // Looks ahead in doubling strides, so that merging a short list with a long one doesn't take as
 // long as reading the long one.
-fn count_below(sorted: [Text], value: Str) -> Size {
+pub fn count_below(sorted: [Text], value: Str) -> Size {
   proved require tables.is_ascending(sorted)
   claim result <= sorted.size and every at, each in sorted { (each < value) == (at < result) }
 

@@ -92,6 +92,10 @@ pub fn Column.code_count(self) -> Size { @values.size + 1 }
 
 pub fn Column.missing_count(self) -> Size { @codes.count(code => code == missing) }
 
+pub fn Table.has_values(self, columns: [Int], row: Int) -> Bool {
+  columns.all(column => @columns[column].codes[row] != missing)
+}
+
 // Collects a column's cells. Until `finish`, values are numbered in the order that they arrive.
 pub type ColumnBuilder { pub readonly name: Text, code_by_value: Map<Text, u32>, codes: List<u32> }
   claim every at, entry in @code_by_value.entry_list() {
