@@ -46,6 +46,13 @@ pub fn of_rule(table: Table, rule: Rule) -> List<Offender> {
   in_order(offenders)
 }
 
+// Rows that agree lack the same values, so leaving out those that lack any changes nothing for the
+// others.
+pub fn of_key_where_present(table: Table, columns: [Int]) -> List<Offender> {
+  repeats = of_rule(table, Rule { left: columns, right: none })
+  repeats.filter(offender => table.has_values(columns, offender.row))
+}
+
 spec fn is_offense(table: Table, rule: Rule, offender: Offender) -> Bool {
   0 <= offender.row < table.row_count
     and 0 <= offender.kept < table.row_count

@@ -72,7 +72,7 @@ pub fn confirm(table: Table, rule: Rule) -> Bool {
 }
 
 // Works in rounds, each of which settles most of the rows that are left.
-fn check_every_row(table: Table, left: [Int], right: Int?) -> Bool {
+pub fn check_every_row(table: Table, left: [Int], right: Int?) -> Bool {
   claim result == holds(table, left, right)
 
   hashes = hash_rows(table, left)

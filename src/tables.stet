@@ -92,6 +92,10 @@ pub fn Column.code_count(self) -> Size { @values.size + 1 }
 
 pub fn Column.missing_count(self) -> Size { @codes.count(code => code == missing) }
 
+pub fn Table.position(self, name: Str) -> Int {
+  @columns.find_where(column => column.name == name) else panic("the table has no such column")
+}
+
 pub fn Table.has_values(self, columns: [Int], row: Int) -> Bool {
   columns.all(column => @columns[column].codes[row] != missing)
 }
