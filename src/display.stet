@@ -67,9 +67,11 @@ pub fn row(table: Table, index: Int) -> Text {
 // An indented line for each of the first `limit` rows, and one that counts the rest.
 pub fn first_few<T>(rows: [T], limit: Size, describe: fn(T) -> Text) -> List<Text> {
   var lines = rows.first_items(limit).map(each => "  {describe(each)}")
-  if rows.size > limit { lines.push("  and {(rows.size - limit).with_commas()} more") }
+  if rows.size > limit { lines.push(and_more(rows.size - limit)) }
   lines
 }
+
+pub fn and_more(count: Int) -> Text { "  and {count.with_commas()} more" }
 
 test text {
   "ann@example.org" => "ann@example.org"

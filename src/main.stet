@@ -4,6 +4,7 @@ import csv
 import io
 import streams
 import system
+import ./checker
 import ./database { TableName }
 import ./display
 import ./dumps
@@ -17,6 +18,7 @@ import ./tables { Table }
 import ./tolerance { Tolerance }
 
 const unfinished_exit_code: u8 = 3
+const broken_exit_code: u8 = 4
 
 // Whenever a profile saves, and so wherever it's killed, the findings are right for the tables
 // whose fingerprints they carry.
@@ -99,6 +101,8 @@ type Command =
   | tables(db: cli.File)                    // list the tables and their columns
   | profile(db: cli.File, ProfileOptions)   // search for rules, from where the last run stopped
   | report(db: cli.File, ReportOptions)     // print the rules and near misses that have been found
+  // check a list of rules, from a file or standard input, against the tables
+  | check(db: cli.File, file: cli.File?, CheckOptions)
 
 data ImportOptions {
   separator: Separator = :comma,  // what's between the cells
@@ -119,6 +123,11 @@ data ProfileOptions {
 
 data ReportOptions {
   rows: Size = 10,  // the most offending rows to list for each near miss
+  all_rows: Bool,   // list every offending row
+}
+
+data CheckOptions {
+  rows: Size = 10,  // the most offending rows to list for each broken rule
   all_rows: Bool,   // list every offending row
 }
 
@@ -190,6 +199,10 @@ fn run(command: Command) -> u8 {
       max_rows = if options.all_rows { tables.max_rows } else { options.rows }
       if not report.print(db.path(), max_rows) { return unfinished_exit_code }
     }
+    :check(db, file, options) => {
+      max_rows = if options.all_rows { tables.max_rows } else { options.rows }
+      if checker.check(db.path(), file?.path(), max_rows) > 0 { return broken_exit_code }
+    }
   }
 
   0
@@ -201,6 +214,7 @@ fn main() -> u8 {
     message = match e {
       io.Error(failure) => failure.unquoted()
       dumps.InvalidDump(invalid) => "line {invalid.line}: {invalid.problem}"
+      checker.InvalidList(invalid) => "line {invalid.line}: {invalid.reason}"
       DumpInDatabase(dump) => {
         "{dump.path} is among the database's own files, so choose another folder"
       }

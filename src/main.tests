@@ -823,3 +823,133 @@ test "they do so while one of them marks the database" with scenarios {
     check_concurrent(first.arguments, second.arguments)
   })
 }
+
+const order_lines = """
+  order,line,customer,serial,unit price,currency
+  101,1,ann,,5,EUR
+  101,2,ann,S1,5,EUR
+  102,1,bo,,5,EUR
+  102,2,bob,S2,7,EUR
+  102,3,bob,,5,EUR
+  103,1,ann,S1,5,EUR
+  """
+
+const returned_lines = """
+  id,order,line,replaces
+  r1,101,2,
+  r2,101,3,r1
+  r3,,9,
+  r4,102,3,r3
+  r5,103,2,
+  """
+
+fn with_returns(scene: fn()) {
+  scenarios.run(main, autostart: false, () => {
+    expect output_of("import db lines", input: order_lines) == "lines: imported 6 rows\n"
+    expect output_of("import db returns", input: returned_lines) == "returns: imported 5 rows\n"
+    scene()
+  })
+}
+
+test "a check gives each rule a verdict and its rows, and changes no file" with scenarios {
+  list = """
+    lines: (order, line) is a key
+    returns: (replaces) is unique where present
+    returns: (replaces) is a key
+    lines: (serial) is unique where present
+    lines: (order) determines customer
+    lines: currency never varies
+    returns: (order, line) refers to lines(order, line)
+
+    """
+
+  stdout = """
+    [holds] lines: (order, line) is a key
+    [holds] returns: (replaces) is unique where present
+    [broken in 2 rows] returns: (replaces) is a key
+      row 3 repeats row 1: id=r3, order=NULL, line=9, replaces=NULL
+      row 5 repeats row 1: id=r5, order=103, line=2, replaces=NULL
+    [broken in 1 row] lines: (serial) is unique where present
+      row 6 repeats row 2: order=103, line=1, customer=ann, serial=S1, "unit price"=5, currency=EUR
+    [broken in 1 row] lines: (order) determines customer
+      row 3 differs from row 4, which has customer=bob: order=102, line=1, customer=bo, serial=NULL, "unit price"=5, currency=EUR
+    [holds] lines: currency never varies
+    [broken in 2 rows] returns: (order, line) refers to lines(order, line)
+      row 2 has no match for order=101, line=3: id=r2, order=101, line=3, replaces=r1
+      row 5 has no match for order=103, line=2: id=r5, order=103, line=2, replaces=NULL
+    7 rules checked, 4 broken
+
+    """
+
+  with_returns(() => {
+    scenarios.write_file("rules.txt", list)
+    original = disk_contents()
+    expect run_command("check db rules.txt") == CommandResult { exit_code: 4, stdout }
+    expect disk_contents() == original
+  })
+}
+
+test "a check prints an untidy list's rules in their usual form" with scenarios {
+  list = each("", "\u{feff}")
+    + "# for the handover\r\n\r\n  lines :( line,currency , \"unit price\",order )  is a key \r\n"
+    + "\"returns\": (\"order\") refers to lines (order)\n"
+    + "lines: (serial, order) is unique where present\nlines: (serial) determines \"unit price\""
+  with_returns(() => {
+    expect output_of("check db", input: list) == """
+      [spare column "unit price"] lines: (line, currency, "unit price", order) is a key
+      [holds] returns: order refers to lines(order)
+      [holds] lines: (serial, order) is unique where present
+      [holds] lines: (serial) determines "unit price"
+      4 rules checked, 0 broken
+
+      """
+
+    expect output_of("check db", input: "# nothing yet\n") == "0 rules checked, 0 broken\n"
+  })
+}
+
+test "a check limits the offending rows as a report does" with scenarios {
+  rule = "returns: (line, order) refers to lines(order, line)\n"
+  (verdict, total) = ("[broken in 4 rows] {rule}", "1 rule checked, 1 broken\n")
+  first = "  row 1 has no match for line=2, order=101: id=r1, order=101, line=2, replaces=NULL\n"
+  with_returns(() => {
+    expect run_command("check db --rows 1", input: rule)
+      == CommandResult { exit_code: 4, stdout: "{verdict}{first}  and 3 more\n{total}" }
+    expect run_command("check db --rows 0", input: rule)
+      == CommandResult { exit_code: 4, stdout: verdict + total }
+    expect run_command("check db --rows 0 --all-rows", input: rule)
+      == run_command("check db --rows 4", input: rule)
+
+    _ = output_of("import db t", input: "a\n" + "1\n".repeat(12))
+    printed = run_command("check db", input: "t: (a) is a key").stdout
+    expect printed.ends_with("  row 11 repeats row 1: a=1\n  and 1 more\n{total}")
+  })
+}
+
+test "a list is refused whole, at its first wrong line" with scenarios {
+  (wrong, reason) = each(
+    ("returns: (ID) is a key", "returns has no column named ID"),
+    ("returns: (id) determines serial", "returns has no column named serial"),
+    (`returns: "a b" never varies`, `returns has no column named "a b"`),
+    ("returns: id refers to lines(id)", "lines has no column named id"),
+    ("returns: id refers to orders(id)", "there's no table named orders"),
+    (`"../tables/lines": (order) is a key`, `there's no table named "../tables/lines"`),
+    (".keyscan-database: (a) is a key", "there's no table named .keyscan-database"),
+    ("returns: (id) determines id", "id can't determine itself"),
+  )
+
+  list = "# draft\nreturns: (replaces) is a key\n\n{wrong}\n"
+    + "returns: (order, line) refers to lines(order)\n"
+  with_returns(() => expect run_command("check db", input: list) == failure("line 4: {reason}"))
+}
+
+test "a check needs only its list and the tables that it names" with scenarios {
+  with_returns(() => {
+    scenarios.write_file("db/findings/returns", "")
+    scenarios.write_file("db/tables/lines", "")
+    expect output_of("check db", input: "returns: (id) is a key").starts_with("[holds]")
+    expect run_command("check db", input: "returns: order refers to lines(order)")
+      == failure("db/tables/lines is damaged, so import that table again")
+    expect run_command("check db x") == failure("x: no such file or folder")
+  })
+}

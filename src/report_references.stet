@@ -76,10 +76,12 @@ fn Lines.add_near_miss(
   section.push("{said}, except in {reference.offender_count.with_noun("row")}")
   if max_rows == 0 { return }
 
-  column = table.columns[reference.column]
-  section.append(display.first_few(rows, max_rows, row => {
-    "row {row + 1} has no match for {display.cell(column, row)}: {display.row(table, row)}"
-  }))
+  section.append(display.first_few(rows, max_rows, row => offense(table, [reference.column], row)))
+}
+
+pub fn offense(table: Table, columns: [Int], row: Int) -> Text {
+  cells = columns.map(column => display.cell(table.columns[column], row))
+  "row {row + 1} has no match for {cells.join(", ")}: {display.row(table, row)}"
 }
 
 // A column of small numbers may fit every table, so it gets one line for them all.

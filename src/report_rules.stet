@@ -110,7 +110,7 @@ fn statement(table: Table, rule: Rule) -> Text {
   }
 }
 
-fn offense(table: Table, rule: Rule, offender: Offender) -> Text {
+pub fn offense(table: Table, rule: Rule, offender: Offender) -> Text {
   Offender { row, kept } = offender
   problem = if rule.right is some(right) {
     "differs from row {kept + 1}, which has {display.cell(table.columns[right], kept)}"

@@ -140,6 +140,11 @@ pub fn TableFile.summaries(self) -> List<ColumnSummary> {
   @header.blocks.map(block => block.column)
 }
 
+pub fn TableFile.position(self, name: Str) -> Int {
+  @header.blocks.find_where(block => block.column.name == name)
+    else panic("the table has no such column")
+}
+
 pub fn TableFile.read_column(self, index: Int) -> Column {
   // A column only comes from bytes that have the checksum which the fingerprint covers.
   claim if succeeds {

@@ -1,0 +1,99 @@
+// Checks a list of rules against the tables as they are now. It makes no use of findings.
+import io
+import ./database { Database, TableName }
+import ./display
+import ./progress { Fingerprints }
+import ./report_references
+import ./report_rules
+import ./rule_list { ListedRule, Refused }
+import ./tables { Column, Table }
+import ./verdicts { Verdict }
+
+pub data InvalidList { line: Int, reason: Text }
+
+// The database's tables, and what the headers say of those that the list has named so far.
+type Catalog {
+  names: List<TableName>,
+  fingerprints: Fingerprints = Map(),
+  columns: Map<Text, Set<Text>> = Map(),
+}
+
+// Reads standard input if there's no `file`, and lists up to `max_rows` offending rows for each
+// rule. Returns the number of rules that are broken.
+pub fn check(folder: Path, file: Path?, max_rows: Size) -> Size {
+  db = database.open_to_read(folder)
+  var catalog = Catalog { names: db.table_names() }, broken_count = 0
+  list = read_list(file, db, edit catalog)
+
+  // One table is in memory at a time, and it's read once for each run of its rules.
+  for run in list.chunks_by(rule => rule.table[..]) {
+    table = db.open_unchanged(TableName(run[0].table), catalog.fingerprints).read_table()
+    for rule in run {
+      verdict = verdicts.judge(rule, table, read_targets(db, catalog.fingerprints, rule))
+      print_verdict(rule, verdict, table, max_rows)
+      if verdict.offender_count() > 0 { broken_count += 1 }
+    }
+  }
+
+  Console.print("{list.size.with_noun("rule")} checked, {broken_count.with_commas()} broken")
+  broken_count
+}
+
+fn read_list(file: Path?, db: Database, edit catalog: Catalog) -> List<ListedRule> {
+  var list = List<ListedRule>(), line_number = 0
+  io.reader_or_stdin(file).each_line(line => {
+    line_number += 1
+    rule = rule_list.read_line(line) else return
+    catalog.look_up(db, rule.table, rule.columns)
+    match rule.kind {
+      :key | :unique_where_present => {}
+      :determines(column) => catalog.look_up(db, rule.table, [column])
+      :refers_to(table, columns) => catalog.look_up(db, table, columns)
+    }
+
+    list.push(rule)
+  }) catch Refused(refused) {
+    fail InvalidList { line: line_number, reason: refused.reason }
+  }
+
+  list
+}
+
+// Fails unless there's such a table, with all those columns.
+fn Catalog.look_up(edit self, db: Database, table: Str, columns: [Text]) {
+  if not @columns.has(table) {
+    name = @names.first_where(each => each == table)
+      else fail Refused { reason: "there's no table named {display.text(table)}" }
+    file = db.open_table(name)
+    @fingerprints[table] = file.fingerprint
+    @columns[table] = Set.of(file.summaries().map(column => column.name))
+  }
+
+  if columns.first_where(column => not @columns[table].has(column)) is some(unknown) {
+    fail Refused { reason: "{display.text(table)} has no column named {display.text(unknown)}" }
+  }
+}
+
+fn read_targets(db: Database, tables: Fingerprints, rule: ListedRule) -> List<Column> {
+  :refers_to(table, columns) = rule.kind else return []
+  file = db.open_unchanged(TableName(table), tables)
+  columns.map(name => file.read_column(file.position(name)))
+}
+
+// No tolerance limits the offending rows, so each is printed as soon as it's worded.
+fn print_verdict(rule: ListedRule, verdict: Verdict, table: Table, max_rows: Size) {
+  Console.print("{verdict.label()} {rule.line()}")
+  match verdict {
+    :holds | :spare_column(_) => {}
+    :clashing(broken, offenders) => for offender in offenders.first_items(max_rows) {
+      Console.print("  {report_rules.offense(table, broken, offender)}")
+    }
+    :unmatched(columns, rows) => for row in rows.first_items(max_rows) {
+      Console.print("  {report_references.offense(table, columns, row)}")
+    }
+  }
+
+  if 0 < max_rows < verdict.offender_count() {
+    Console.print(display.and_more(verdict.offender_count() - max_rows))
+  }
+}
