@@ -1,8 +1,10 @@
 // These tests run the real main on a simulated machine.
 import codec
+import random
 import server/scenarios { CommandResult, check_all_or_nothing, check_concurrent, run_command }
 import ./facts
 import ./model { Percent }
+import ./model_check
 import ./rules { Rule }
 import ./samples { RowCount, random_table }
 import ./search { Finding }
@@ -213,6 +215,7 @@ table Step     | arguments: Str {
   list         | "tables db"
   profile      | "profile db"
   report       | "report db"
+  check        | "check db"
 }
 
 data DiskContents { files: Map<Text, List<u8>>, folders: Set<Text> }
@@ -951,5 +954,62 @@ test "a check needs only its list and the tables that it names" with scenarios {
     expect run_command("check db", input: "returns: order refers to lines(order)")
       == failure("db/tables/lines is damaged, so import that table again")
     expect run_command("check db x") == failure("x: no such file or folder")
+  })
+}
+
+fn expect_model_check(seed: u32, row_count: RowCount) {
+  scenarios.run(main, autostart: false, () => {
+    var stored = Map<Text, Table>(), rng = random.new(seed)
+    import_random(edit stored, "long", seed, row_count)
+    import_random(edit stored, "short", seed, RowCount(row_count / 2))
+    list = List.filled_by(20, _ => model_check.random_rule(stored, edit rng))
+    result = run_command("check db --all-rows", input: list.map(rule => rule.line).join("\n"))
+    expect result.stdout == model_check.output(list) and result.stderr == ""
+    expect result.exit_code == if list.all(rule => rule.offenses.is_empty()) { 0 } else { 4 }
+  })
+}
+
+test "a check prints just what comparing cells finds" (seed: u32, row_count: FewRows)
+    with scenarios {
+  set_time_limit(120s)
+  expect_model_check(seed, row_count)
+}
+
+test "it does so for longer tables" with scenarios {
+  set_time_limit(120s)
+  expect_model_check(u32(each(0..8)), 300)
+}
+
+test "an import or a drop waits for a check, but another check doesn't" with scenarios {
+  rule = "people: (id) is a key\n"
+  with_people(() => {
+    checking = scenarios.start_command("check db")
+    checking.type_text(rule)
+    scenarios.wait(1s)
+    expect output_of("check db", input: rule) == "[holds] {rule}1 rule checked, 0 broken\n"
+
+    // The check reads the table well after its list has ended.
+    changing = scenarios.start_command(each("import db people other.csv", "drop db people"))
+    scenarios.wait(1m)
+    scenarios.set_disk_fault(:slow(1s))
+    checking.type_text(rule)
+    checking.close_input()
+    expect checking.wait_for_exit(10m) == 0 and changing.wait_for_exit(10m) == 0
+    expect checking.stdout() == "[holds] {rule}[holds] {rule}2 rules checked, 0 broken\n"
+  })
+}
+
+test "a check stops if another program replaces a table under it" with scenarios {
+  with_returns(() => {
+    _ = output_of("import db backup", input: "order\n7\n")
+    checking = scenarios.start_command("check db")
+    checking.type_text("returns: order refers to lines(order)\n")
+    scenarios.wait(1s)
+
+    path = each("db/tables/returns", "db/tables/lines")
+    copy_file("db/tables/backup", path)
+    checking.close_input()
+    expect checking.wait_for_exit(1m) == 1 and checking.stderr().contains(path)
+    expect checking.stdout() == ""
   })
 }

@@ -108,8 +108,8 @@ pub fn unmatched_rows(from: Table, columns: [Int], to: Table, targets: [Int]) ->
   present_rows(from, columns).filter(row => not known.has(cells(from, columns, row)))
 }
 
-fn present_rows(table: Table, columns: [Int]) -> List<Int> {
+pub fn present_rows(table: Table, columns: [Int]) -> List<Int> {
   all_rows(table).filter(row => not cells(table, columns, row).has(none))
 }
 
-fn all_rows(table: Table) -> List<Int> { List.filled_by(table.row_count, row => row) }
+pub fn all_rows(table: Table) -> List<Int> { List.filled_by(table.row_count, row => row) }

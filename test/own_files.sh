@@ -21,7 +21,8 @@ for place in tables findings; do
     occupied='shop has files of its own in tables/ or findings/, so choose another folder'
     refuses "$occupied" import shop orders orders.csv
     refuses "$occupied" import shop orders
-    for command in 'drop shop orders' 'export shop orders' 'tables shop' 'profile shop' 'report shop'
+    for command in 'drop shop orders' 'export shop orders' 'tables shop' 'profile shop' \
+      'report shop' 'check shop'
     do
       refuses "shop isn't a database, so import a table first" $command
     done
