@@ -7,6 +7,7 @@ import system
 import ./checker
 import ./database { TableName }
 import ./display
+import ./drafts
 import ./dumps
 import ./profiler
 import ./progress { MaxColumns, Settings }
@@ -101,6 +102,7 @@ type Command =
   | tables(db: cli.File)                    // list the tables and their columns
   | profile(db: cli.File, ProfileOptions)   // search for rules, from where the last run stopped
   | report(db: cli.File, ReportOptions)     // print the rules and near misses that have been found
+  | rules(db: cli.File)                     // draft a list of rules from what has been found
   // check a list of rules, from a file or standard input, against the tables
   | check(db: cli.File, file: cli.File?, CheckOptions)
 
@@ -198,6 +200,9 @@ fn run(command: Command) -> u8 {
     :report(db, options) => {
       max_rows = if options.all_rows { tables.max_rows } else { options.rows }
       if not report.print(db.path(), max_rows) { return unfinished_exit_code }
+    }
+    :rules(db) => if not drafts.print(db.path()) {
+      return io.report(unfinished_exit_code, "keyscan: the profile is unfinished")
     }
     :check(db, file, options) => {
       max_rows = if options.all_rows { tables.max_rows } else { options.rows }

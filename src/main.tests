@@ -215,6 +215,7 @@ table Step     | arguments: Str {
   list         | "tables db"
   profile      | "profile db"
   report       | "report db"
+  rules        | "rules db"
   check        | "check db"
 }
 
@@ -672,7 +673,10 @@ test "whatever stops a profile, and whatever changes next, it resumes to the rig
     simulate(() => { _ = run_command("profile db --save-every 0s") })
 
     _ = output_of("import db {change.table_name}", input: change.rows)
-    expect_part_of(run_command("report db"), expected)
+    partial = run_command("report db")
+    expect_part_of(partial, expected)
+    expect run_command("rules db")
+      == if partial.exit_code == 0 { run_command("rules fresh-{change.name}") } else { no_draft() }
     expect not output_of("profile db").contains("damaged")
     expect output_of("report db") == expected
   })
@@ -1011,5 +1015,100 @@ test "a check stops if another program replaces a table under it" with scenarios
     checking.close_input()
     expect checking.wait_for_exit(1m) == 1 and checking.stderr().contains(path)
     expect checking.stdout() == ""
+  })
+}
+
+test "a draft has the firm rules, and the near misses as remarks" with scenarios {
+  with_returns(() => {
+    expect output_of("profile db --max-columns 2 --tolerance 20")
+      == work("lines", 65, "2 tables") + work("returns", 30, "2 tables")
+    expect output_of("rules db") == """
+      lines: (order, line) is a key
+      lines: currency never varies
+      # lines: "unit price" never varies
+      # lines: (order, serial) is a key
+      # lines: (line, customer) is a key
+      # lines: (line, serial) is a key
+      # lines: (customer, serial) is a key
+      returns: (id) is a key
+      returns: replaces refers to returns(id)
+      # returns: (order) is a key
+      # returns: (line, replaces) is a key
+
+      """
+
+    _ = output_of("profile db --max-columns 1 --tolerance 20")
+    expect not output_of("rules db").contains(",")
+  })
+}
+
+fn no_draft() -> CommandResult {
+  CommandResult { exit_code: 3, stderr: "keyscan: the profile is unfinished\n" }
+}
+
+test "nothing is drafted while any table's profile is unfinished" with scenarios {
+  with_returns(() => {
+    expect run_command("rules db") == no_draft()
+
+    _ = output_of("profile db")
+    scenarios.write_file("db/findings/returns", "")
+    expect run_command("rules db") == no_draft()
+  })
+}
+
+// What a user would copy out of a report, if no name in it needs quotes.
+fn copied_from(printed: Str) -> Text {
+  var list = "", table = ""
+  for line in printed.lines() {
+    if line.strip_prefix("Table ") is some(rest) { table = rest.cut(':').0 }
+    said = line.strip_prefix("    ") else continue
+    if ["perhaps by chance", " fits ", "no column"].any(words => said.contains(words)) { continue }
+    (rule, exception) = said.cut_text(", except in ")
+    if exception is not none { list.add("# ") }
+    list.add("{table}: {rule.cut_text(", with a missing").0.cut_text(" with its ").0}\n")
+  }
+
+  list
+}
+
+fn expect_draft_holds(draft: Str) {
+  plain = draft.lines().filter(line => not line.starts_with("# "))
+  expect output_of("check db", input: draft)
+    == plain.map(line => "[holds] {line}\n").join("")
+      + "{plain.size.with_noun("rule")} checked, 0 broken\n"
+}
+
+test "a draft is what the report says, and its plain lines hold" (
+  seed: u32,
+  row_count: FewRows,
+  percent: Percent,
+) with scenarios {
+  set_time_limit(120s)
+  scenarios.run(main, autostart: false, () => {
+    var stored = Map<Text, Table>()
+
+    // The second table is searched last, but is listed first.
+    for at, name in ["z", "a"] {
+      import_random(edit stored, name, seed, RowCount(row_count / (at + 1)))
+      _ = output_of("profile db --tolerance {3 * percent}")
+    }
+
+    draft = output_of("rules db")
+    expect draft == copied_from(output_of("report db --rows 0"))
+    expect_draft_holds(draft)
+  })
+}
+
+test "a draft's lines hold, whatever the names" (drawn: Text) with scenarios {
+  set_time_limit(120s)
+  table = each("#a:(b),é", "NULL")
+  names = [" {drawn}", "{drawn}\r\n# \"\\", "never", "refers to", "NULL"]
+  header = names.map(name => `"` + name.replace(`"`, `""`) + `"`).join(",")
+  scenarios.run(main, autostart: false, () => {
+    _ = output_of("import db {table}", input: "{header}\na,a,0,x,\nb,a,0,x,\nc,b,0,y,\n")
+    _ = output_of("profile db")
+    draft = output_of("rules db")
+    expect draft.lines().size == 6 and not draft.lines().any(line => line.starts_with("#"))
+    expect_draft_holds(draft)
   })
 }

@@ -2,7 +2,7 @@
 import bytes { Bytes }
 import ./envelope { Digest }
 import ./references { Reference }
-import ./search { Search }
+import ./search { Finding, Search }
 import ./table_file { Versions }
 import ./tables { Table }
 import ./tolerance { Tolerance }
@@ -110,6 +110,11 @@ fn keep_current(take progress: Progress, name: Str, tables: Fingerprints) -> Sav
   if tables.get(name) != progress.fingerprint { return :outdated }
   progress.links.retain((target, links) => tables.get(target) == links.fingerprint)
   :current(progress)
+}
+
+// An earlier profile may have gone further than the last one was asked to.
+pub fn Progress.findings_to_show(self) -> List<Finding> {
+  @search.findings.filter(finding => finding.rule.left.size <= @settings.max_columns)
 }
 
 pub fn Progress.is_search_finished(self, column_count: Size) -> Bool {

@@ -93,7 +93,7 @@ fn print_table(db: Database, name: TableName, tables: Fingerprints, max_rows: Si
   false
 }
 
-fn remaining_work(table: Table, progress: Progress, tables: Fingerprints) -> Literal? {
+pub fn remaining_work(table: Table, progress: Progress, tables: Fingerprints) -> Literal? {
   claim (result is none) == progress.is_finished(table, tables)
 
   if not progress.is_search_finished(table.columns.size) { return "there may be more rules" }
@@ -112,8 +112,7 @@ fn print_findings(
   percent = progress.settings.tolerance.text().without_trailing_zeros()
   Console.print("  Combinations of up to {max_columns.with_noun("column")}, tolerance {percent}%")
 
-  // An earlier profile may have gone further than the last one was asked to.
-  findings = progress.search.findings.filter(finding => finding.rule.left.size <= max_columns)
+  findings = progress.findings_to_show()
   keys = report_rules.holding(table, findings, are_keys: true)
   dependencies = report_rules.holding(table, findings, are_keys: false)
   proof if progress.search.is_right(table, progress.settings.tolerance) {

@@ -95,7 +95,7 @@ pub fn Lines.possible(self, table: Table) -> List<Text> {
   lines
 }
 
-fn is_likely(
+pub fn is_likely(
   table: Table,
   name: Str,
   file: TableFile,
@@ -123,7 +123,7 @@ fn target_text(table_name: Str, file: TableFile, column: Int) -> Text {
   if repeats == 0 { name } else { "{name} with its {repeats.with_noun("repeat")}" }
 }
 
-fn offending_rows(table: Table, file: TableFile, reference: Reference) -> List<Int> {
+pub fn offending_rows(table: Table, file: TableFile, reference: Reference) -> List<Int> {
   // The rows that are found now are the ones that the profile counted.
   claim every offenders.of_reference returned rows {
     every versions: Versions {

@@ -48,12 +48,7 @@ pub fn holding(table: Table, findings: [Finding], are_keys: Bool) -> List<Text> 
 
     if not is_listed(finding, are_keys) { continue }
     rule = finding.rule
-    related = knowledge.within(rule.left)
-    near_miss = related.first_where(other => {
-      other.offender_count > 0 and (other.rule.right is none or other.rule.right == rule.right)
-    })
-
-    if near_miss is some(near) {
+    if near_miss_within(knowledge, rule) is some(near) {
       doubt = ", perhaps by chance: see the near miss \"{statement(table, near.rule)}\""
       doubtful.push(holding_line(table, rule, doubt))
     } else {
@@ -62,6 +57,14 @@ pub fn holding(table: Table, findings: [Finding], are_keys: Bool) -> List<Text> 
   }
 
   firm + doubtful
+}
+
+// The near miss that the rule only adds columns to, so that it holds perhaps by chance.
+pub fn near_miss_within(knowledge: Knowledge, rule: Rule) -> Finding? {
+  related = knowledge.within(rule.left)
+  related.first_where(other => {
+    other.offender_count > 0 and (other.rule.right is none or other.rule.right == rule.right)
+  })
 }
 
 fn holding_line(table: Table, rule: Rule, doubt: Str) -> Text {

@@ -22,7 +22,7 @@ for place in tables findings; do
     refuses "$occupied" import shop orders orders.csv
     refuses "$occupied" import shop orders
     for command in 'drop shop orders' 'export shop orders' 'tables shop' 'profile shop' \
-      'report shop' 'check shop'
+      'report shop' 'rules shop' 'check shop'
     do
       refuses "shop isn't a database, so import a table first" $command
     done
