@@ -49,3 +49,27 @@ grep -q 'Unfinished: there may be more rules' partial
 "$PROGRAM" profile db > resumed.log
 test "$(grep '^lines' resumed.log)" != "$(grep '^lines' straight.log)"
 "$PROGRAM" report db | cmp expected -
+
+# Every plain line of the draft holds.
+"$PROGRAM" rules db > draft
+grep -qx 'lines: (order, line) is a key' draft
+grep -qx '# lines: customer_id refers to customers(id)' draft
+"$PROGRAM" check db draft > checked
+grep -v '^#' draft | sed 's/^/[holds] /' > holding
+sed '$d' checked | diff holding -
+
+# A check finds the last row, and can list nearly all of them.
+cat > verdicts <<'END'
+[broken in 1 row] lines: (product) determines price
+[broken in 1 row] lines: customer_id refers to customers(id)
+[broken in 750,000 rows] lines: (order) is unique where present
+[holds] lines: (order, line, e) refers to lines(order, line, e)
+[spare column product] lines: (price, product, line, order) is a key
+5 rules checked, 3 broken
+END
+sed '$d; s/^[^]]*] //' verdicts > list
+code=0
+"$PROGRAM" check db --rows 0 < list > checked || code=$?
+test "$code" = 4
+diff verdicts checked
+test "$("$PROGRAM" check db list --all-rows | grep -c '^  row ')" = 750002

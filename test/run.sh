@@ -16,3 +16,14 @@ cat people.csv | "$PROGRAM" import new/parents/db people /dev/fd/3 3<&0 < /dev/n
 
 # A shell may pass a here-document as a file that no longer has a name.
 { rm people.csv; "$PROGRAM" import db people /dev/fd/3; } 3< people.csv
+
+# A rule may have any number of columns, and its list may be a pipe that has a name.
+columns=$(seq -s ', ' 1000)
+{ seq -s , 1000; seq -s , 1000; seq -s , 999 | sed 's/$/,x/'; } | "$PROGRAM" import db wide
+printf 'wide: (%s) is a key\nwide: (%s) refers to wide(%s)\n' "$columns" "$columns" "$columns" |
+  "$PROGRAM" check db /dev/fd/3 3<&0 < /dev/null > checked
+diff - checked <<END
+[spare column 999] wide: ($columns) is a key
+[holds] wide: ($columns) refers to wide($columns)
+2 rules checked, 0 broken
+END
