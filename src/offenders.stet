@@ -21,6 +21,10 @@ pub fn of_rule(table: Table, rule: Rule) -> List<Offender> {
 
   claim mending.holds_without(table, rule.left, rule.right, rows)
   claim result.size == mending.fewest(table, rule.left, rule.right)
+  claim if rule.right is none {
+    every offender in result { offender.kept < offender.row }
+  }
+
   claim every at in 1..result.size { result[at - 1].row < result[at].row }
 
   var scratch = Scratch(table), offenders = List<Offender>()
@@ -29,6 +33,7 @@ pub fn of_rule(table: Table, rule: Rule) -> List<Offender> {
   spec lists = agreeing.lists()
   proof {
     groups.splitting_groups(all_rows.lists(), table, [], rule.left, rule.left)
+    groups.splitting_keeps_order(all_rows.lists(), table, rule.left)
     groups.excess_is_exact(lists, table, rule.left, rule.right)
   }
 
@@ -40,17 +45,47 @@ pub fn of_rule(table: Table, rule: Rule) -> List<Offender> {
         and not groups.clashing(lists, table, rule.left, rule.right).has(each.kept)
     }
 
+    invariant if rule.right is none {
+      every each in offenders { each.kept < each.row }
+    }
+
     offenders.append(in_group(agreeing.group(index), table, rule))
   }
 
   in_order(offenders)
 }
 
+// The rows that have a value in each of the columns, and the same values as an earlier row.
+pub spec fn repeats_where_present(table: Table, columns: [Int]) -> [Int] {
+  opaque
+  range_list(0, table.row_count)
+    .filter(row => is_repeat(table, columns, row))
+    .filter(row => table.is_present(columns, row))
+}
+
+spec fn is_repeat(table: Table, columns: [Int], row: Int) -> Bool {
+  any earlier in 0..row { rules.agree(table, columns, earlier, row) }
+}
+
 // Rows that agree lack the same values, so leaving out those that lack any changes nothing for the
 // others.
 pub fn of_key_where_present(table: Table, columns: [Int]) -> List<Offender> {
+  claim result.map(offender => offender.row) == repeats_where_present(table, columns)
+
   repeats = of_rule(table, Rule { left: columns, right: none })
+  spec rows = repeats.map(each => each.row)
+  proof repeats_in_order(rows, table, columns)
   repeats.filter(offender => table.has_values(columns, offender.row))
+}
+
+proof fn repeats_in_order(rows: [Int], table: Table, columns: [Int]) {
+  require rows.strictly_sorted((a, b) => a < b), every row in rows { 0 <= row < table.row_count }
+  require every row in 0..table.row_count { rows.has(row) == is_repeat(table, columns, row) }
+  claim rows.filter(row => table.is_present(columns, row)) == repeats_where_present(table, columns)
+
+  all_rows = range_list(0, table.row_count)
+  prove every row in rows { all_rows[row] == row }
+  same_members_sorted(rows, all_rows.filter(row => is_repeat(table, columns, row)), (a, b) => a < b)
 }
 
 spec fn is_offense(table: Table, rule: Rule, offender: Offender) -> Bool {
@@ -74,6 +109,9 @@ fn in_group(group: [u32], table: Table, rule: Rule) -> List<Offender> {
   spec keeper = groups.keeper(group, table, rule.right)
   claim result.map(each => each.row) == groups.clashing_in(group, table, rule.left, rule.right)
   claim every each in result { is_offense(table, rule, each) and each.kept == keeper }
+  claim if rule.right is none and groups.is_in_order(group) {
+    every each in result { each.kept < each.row }
+  }
 
   proof unfold groups.keeper(group, table, rule.right)
   kept = if rule.right is some(right) {

@@ -92,11 +92,27 @@ pub fn Column.code_count(self) -> Size { @values.size + 1 }
 
 pub fn Column.missing_count(self) -> Size { @codes.count(code => code == missing) }
 
+pub spec fn Table.index_of(self, name: Str) -> Int {
+  @columns.find_where(column => column.name == name) else -1
+}
+
 pub fn Table.position(self, name: Str) -> Int {
+  claim result == @index_of(name)
+
   @columns.find_where(column => column.name == name) else panic("the table has no such column")
 }
 
+pub spec fn Table.text_at(self, column: Int, row: Int) -> Text? {
+  (try @columns.get(column)).text_at(row)
+}
+
+pub spec fn Table.is_present(self, columns: [Int], row: Int) -> Bool {
+  every column in columns { @text_at(column, row) is not none }
+}
+
 pub fn Table.has_values(self, columns: [Int], row: Int) -> Bool {
+  claim result == @is_present(columns, row)
+
   columns.all(column => @columns[column].codes[row] != missing)
 }
 

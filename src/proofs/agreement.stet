@@ -27,6 +27,35 @@ pub proof fn splitting_groups(lists: [[u32]], table: Table, done: [Int], rest: [
   }
 }
 
+pub spec fn is_in_order(list: [u32]) -> Bool {
+  opaque
+  list.strictly_sorted((a, b) => a < b)
+}
+
+pub proof fn splitting_keeps_order(lists: [[u32]], table: Table, columns: [Int]) {
+  require every list in lists { is_in_order(list) }
+  claim every part in split_lists(lists, table, columns) { is_in_order(part) }
+
+  if columns.last() is some(last) {
+    others = columns[..columns.size - 1]
+    splitting_keeps_order(lists, table, others)
+    if table.columns.get(last) is some(column) {
+      parts_keep_order(split_lists(lists, table, others), column)
+    }
+  }
+}
+
+proof fn parts_keep_order(lists: [[u32]], column: Column) {
+  require every list in lists { is_in_order(list) }
+  claim every part in lists.flat_map(list => parts_of(list, column)) { is_in_order(part) }
+
+  prove every list in lists {
+    every code: Int { is_in_order(having(list, column, code)) }
+  } by {
+    unfold having(list, column, code)
+  }
+}
+
 pub spec fn has_same_columns(a: [Int], b: [Int]) -> Bool {
   (every column in a { b.has(column) }) and every column in b { a.has(column) }
 }
