@@ -6,10 +6,14 @@ import ./progress { Fingerprints }
 import ./report_references
 import ./report_rules
 import ./rule_list { ListedRule, Refused }
+import ./table_file { Versions, reads_agree }
 import ./tables { Column, Table }
 import ./verdicts { Verdict }
 
 pub data InvalidList { line: Int, reason: Text }
+
+// `tables` has just the tables that the rules name.
+data Checklist { rules: List<ListedRule>, tables: Fingerprints }
 
 // The database's tables, and what the headers say of those that the list has named so far.
 type Catalog {
@@ -18,29 +22,53 @@ type Catalog {
   columns: Map<Text, Set<Text>> = Map(),
 }
 
+spec fn have_verdicts(rules: [ListedRule]) -> Bool {
+  every rule in rules {
+    any print_verdict(judged, _, _, _) returned _ { judged == rule }
+  }
+}
+
+spec fn is_any_broken() -> Bool {
+  any print_verdict(_, verdict, _, _) returned _ { verdict.offender_count() > 0 }
+}
+
 // Reads standard input if there's no `file`, and lists up to `max_rows` offending rows for each
 // rule. Returns the number of rules that are broken.
 pub fn check(folder: Path, file: Path?, max_rows: Size) -> Size {
+  claim never uses files except [files.read, io.lock]
+  claim before Console.print(_) { read_list returned _ }
+
+  // No rule is skipped, and none that's broken goes uncounted.
+  claim if succeeds { last read_list returned list and have_verdicts(list.rules) }
+  claim if succeeds { (result > 0) == is_any_broken() }
+
   db = database.open_to_read(folder)
-  var catalog = Catalog { names: db.table_names() }, broken_count = 0
-  list = read_list(file, db, edit catalog)
+  list = read_list(file, db)
+  var broken_count = 0
 
   // One table is in memory at a time, and it's read once for each run of its rules.
-  for run in list.chunks_by(rule => rule.table[..]) {
-    table = db.open_unchanged(TableName(run[0].table), catalog.fingerprints).read_table()
-    for rule in run {
-      verdict = verdicts.judge(rule, table, read_targets(db, catalog.fingerprints, rule))
+  runs = list.rules.chunks_by(rule => rule.table[..])
+  for index, run in runs {
+    invariant broken_count >= 0, (broken_count > 0) == is_any_broken()
+    invariant every done in runs[..index] { have_verdicts(done) }
+
+    table = db.open_unchanged(TableName(run[0].table), list.tables).read_table()
+    for at, rule in run {
+      invariant broken_count >= 0, (broken_count > 0) == is_any_broken()
+      invariant have_verdicts(run[..at]), every done in runs[..index] { have_verdicts(done) }
+
+      verdict = verdicts.judge(rule, table, read_targets(db, list.tables, rule))
       print_verdict(rule, verdict, table, max_rows)
       if verdict.offender_count() > 0 { broken_count += 1 }
     }
   }
 
-  Console.print("{list.size.with_noun("rule")} checked, {broken_count.with_commas()} broken")
+  Console.print("{list.rules.size.with_noun("rule")} checked, {broken_count.with_commas()} broken")
   broken_count
 }
 
-fn read_list(file: Path?, db: Database, edit catalog: Catalog) -> List<ListedRule> {
-  var list = List<ListedRule>(), line_number = 0
+fn read_list(file: Path?, db: Database) -> Checklist {
+  var catalog = Catalog { names: db.table_names() }, rules = List<ListedRule>(), line_number = 0
   io.reader_or_stdin(file).each_line(line => {
     line_number += 1
     rule = rule_list.read_line(line) else return
@@ -51,12 +79,12 @@ fn read_list(file: Path?, db: Database, edit catalog: Catalog) -> List<ListedRul
       :refers_to(table, columns) => catalog.look_up(db, table, columns)
     }
 
-    list.push(rule)
+    rules.push(rule)
   }) catch Refused(refused) {
     fail InvalidList { line: line_number, reason: refused.reason }
   }
 
-  list
+  Checklist { rules, tables: catalog.fingerprints }
 }
 
 // Fails unless there's such a table, with all those columns.
@@ -75,6 +103,10 @@ fn Catalog.look_up(edit self, db: Database, table: Str, columns: [Text]) {
 }
 
 fn read_targets(db: Database, tables: Fingerprints, rule: ListedRule) -> List<Column> {
+  claim every versions: Versions {
+    if succeeds and reads_agree(versions) { verdicts.targets_in(rule, tables, versions) == result }
+  }
+
   :refers_to(table, columns) = rule.kind else return []
   file = db.open_unchanged(TableName(table), tables)
   columns.map(name => file.read_column(file.position(name)))

@@ -17,6 +17,7 @@ import ./report_rules
 import ./table_file { Versions }
 import ./tables { Table }
 import ./tolerance { Tolerance }
+import ./verdicts
 
 const unfinished_exit_code: u8 = 3
 const broken_exit_code: u8 = 4
@@ -71,6 +72,15 @@ claim before report.print_section(section, lines) {
 
 claim before report_references.Lines.add_near_miss(_, table, _, file, reference, _) {
   reference.offender_count > 0 and report_references.is_exact_now(reference, table, file)
+}
+
+// A check counts exactly the rows that break each rule, in the tables that the rule names.
+claim before checker.print_verdict(rule, verdict, _, _) {
+  last checker.read_list returned list and every versions: Versions {
+    if table_file.reads_agree(versions) {
+      verdicts.count_in(rule, list.tables, versions) == verdict.offender_count()
+    }
+  }
 }
 
 // Nothing is saved or removed until the folder has been found to be a database, or, by an import,
@@ -186,6 +196,10 @@ fn list_tables(folder: Path) {
 fn run(command: Command) -> u8 {
   claim if succeeds and command is :report(_, _) {
     last report.print returned is_finished and result == if is_finished { 0 } else { 3 }
+  }
+
+  claim if succeeds and command is :check(_, _, _) {
+    last checker.check returned broken_count and result == if broken_count > 0 { 4 } else { 0 }
   }
 
   match command {

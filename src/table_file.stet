@@ -141,6 +141,10 @@ pub fn TableFile.summaries(self) -> List<ColumnSummary> {
 }
 
 pub fn TableFile.position(self, name: Str) -> Int {
+  claim every versions: Versions {
+    if @is_in(versions) { result == versions[@fingerprint].index_of(name) }
+  }
+
   @header.blocks.find_where(block => block.column.name == name)
     else panic("the table has no such column")
 }

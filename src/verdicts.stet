@@ -1,9 +1,12 @@
 // Decides whether a table's rows break a listed rule.
 import ./display
 import ./matching
+import ./mending
 import ./offenders { Offender }
+import ./progress { Fingerprints }
 import ./rule_list { ListedRule }
 import ./rules { Rule }
+import ./table_file { Versions }
 import ./tables { Column, Table }
 
 pub type Verdict =
@@ -28,8 +31,39 @@ pub fn Verdict.label(self) -> Text {
   }
 }
 
+// The number of rows that break the rule, in the tables that have these fingerprints.
+pub spec fn count_in(listed: ListedRule, tables: Fingerprints, versions: Versions) -> Int? {
+  table = try versions.get(try tables.get(listed.table))
+  exact_count(listed, table, try targets_in(listed, tables, versions))
+}
+
+pub spec fn targets_in(listed: ListedRule, tables: Fingerprints, versions: Versions) -> [Column]? {
+  :refers_to(target, names) = listed.kind else return some([])
+  table = try versions.get(try tables.get(target))
+  names.filter_map(name => table.columns.get(table.index_of(name)))
+}
+
+pub spec fn exact_count(listed: ListedRule, table: Table, targets: [Column]) -> Int {
+  opaque
+  left = listed.columns.map(name => table.index_of(name))
+  match listed.kind {
+    :key => mending.fewest(table, left, none)
+    :unique_where_present => offenders.repeats_where_present(table, left).size
+    :determines(right) => mending.fewest(table, left, table.index_of(right))
+    :refers_to(_, _) => matching.stray_rows(table, left, targets).size
+  }
+}
+
 // `targets` has the columns that the rule refers to, if it's a reference.
 pub fn judge(listed: ListedRule, table: Table, targets: [Column]) -> Verdict {
+  claim result.offender_count() == exact_count(listed, table, targets)
+  claim (result is :holds | :spare_column(_)) == (result.offender_count() == 0)
+
+  // Whoever declares a key that passed will have no row refused.
+  claim if listed.kind is :key and result is :holds | :spare_column(_) {
+    rules.holds(table, listed.columns.map(name => table.index_of(name)), none)
+  }
+
   left = listed.columns.map(name => table.position(name))
   key = Rule { left, right: none }
   match listed.kind {
@@ -57,8 +91,17 @@ fn of_clashes(rule: Rule, take found: List<Offender>) -> Verdict {
   if found.is_empty() { :holds } else { :clashing(rule, found) }
 }
 
+spec fn is_spare(table: Table, key: [Int], at: Int) -> Bool {
+  require 0 <= at < key.size
+
+  key.size > 1 and rules.holds(table, key[..at] + key[at + 1..], none)
+}
+
 // The place in a key of several columns of the last one that it can do without.
 fn last_spare(table: Table, key: [Int]) -> Int? {
+  claim if result is some(at) { 0 <= at < key.size and is_spare(table, key, at) }
+  claim every later in (result else -1) + 1..key.size { not is_spare(table, key, later) }
+
   if key.size < 2 { return none }
   for at in reverse 0..key.size {
     if rules.check_every_row(table, key[..at] + key[at + 1..], none) { return at }
