@@ -1,16 +1,40 @@
 // Drafts a list of rules from the saved findings, in the report's order. It leaves out whatever the
 // report says is perhaps by chance.
 import ./database { Database, TableName }
+import ./matching
+import ./mending
 import ./progress { Fingerprints, Progress }
+import ./references { Reference }
 import ./report
 import ./report_references
 import ./report_rules
 import ./rule_list { ListedRule }
 import ./rules { Rule }
 import ./search { Finding, Knowledge }
+import ./table_file { TableFile, Versions }
 import ./tables { Table }
+import ./verdicts
 
 data Draft { holding: List<ListedRule> = [], near_misses: List<ListedRule> = [] }
+
+// A name stands for just one column. An import refuses a dump that repeats one.
+spec fn are_names_distinct(versions: Versions) -> Bool {
+  every _, table in versions { table.columns.all_distinct(column => column.name) }
+}
+
+// No row breaks the rule, as `check` counts them.
+pub spec fn holds(rule: ListedRule, tables: Fingerprints, versions: Versions) -> Bool {
+  opaque
+  if are_names_distinct(versions) { verdicts.count_in(rule, tables, versions) == 0 }
+}
+
+spec fn all_hold(list: [ListedRule], tables: Fingerprints) -> Bool {
+  every versions: Versions {
+    if progress.is_disk_faithful(versions) {
+      every rule in list { holds(rule, tables, versions) }
+    }
+  }
+}
 
 // Prints nothing, and returns false, unless every table's profile is finished.
 pub fn print(folder: Path) -> Bool {
@@ -18,20 +42,31 @@ pub fn print(folder: Path) -> Bool {
   tables = db.fingerprints()
   var drafts = List<Draft>()
   for name in tables.keys() {
+    invariant every done in drafts { all_hold(done.holding, tables) }
+
     draft = of_table(db, TableName(name), tables) else return false
     drafts.push(draft)
   }
 
   for draft in drafts {
-    for rule in draft.holding { Console.print(rule.line()) }
+    for rule in draft.holding { print_plain(rule) }
     for rule in draft.near_misses { Console.print("# {rule.line()}") }
   }
 
   true
 }
 
+fn print_plain(rule: ListedRule) {
+  line = rule.line()
+  read_back = rule_list.read_line(line) catch _ { none }
+  if read_back != rule { panic("a drafted line doesn't read back as its rule") }
+  Console.print(line)
+}
+
 // Returns none if the table's profile is unfinished.
 fn of_table(db: Database, name: TableName, tables: Fingerprints) -> Draft? {
+  claim if succeeds and result is some(draft) { all_hold(draft.holding, tables) }
+
   table = db.open_unchanged(name, tables).read_table()
   :current(found) = db.load_findings(name, tables) else return none
   if report.remaining_work(table, found, tables) is not none { return none }
@@ -44,7 +79,21 @@ fn of_table(db: Database, name: TableName, tables: Fingerprints) -> Draft? {
   }
 }
 
+spec fn holds_in(rule: ListedRule, name: Str, table: Table) -> Bool {
+  every tables: Fingerprints {
+    every versions: Versions {
+      if tables.get(name) is some(fingerprint) and versions.get(fingerprint) == table {
+        holds(rule, tables, versions)
+      }
+    }
+  }
+}
+
 fn of_findings(name: Str, table: Table, findings: [Finding]) -> Draft {
+  claim if every finding in findings { finding.is_exact(table) } {
+    every listed in result.holding { holds_in(listed, name, table) }
+  }
+
   knowledge = Knowledge(findings)
   var keys = List<ListedRule>(), dependencies = List<ListedRule>(), near_misses = List<ListedRule>()
   for Finding { rule, offender_count } in findings {
@@ -63,6 +112,8 @@ fn of_findings(name: Str, table: Table, findings: [Finding]) -> Draft {
 }
 
 fn with_names(name: Str, table: Table, rule: Rule) -> ListedRule {
+  claim if mending.fewest(table, rule.left, rule.right) == 0 { holds_in(result, name, table) }
+
   ListedRule {
     table: name,
     columns: rule.left.map(column => table.columns[column].name),
@@ -77,25 +128,71 @@ fn of_references(
   table: Table,
   found: Progress,
 ) -> Draft {
+  claim every versions: Versions {
+    if succeeds and is_sound(found, name, table, tables, versions) {
+      every rule in result.holding { holds(rule, tables, versions) }
+    }
+  }
+
   var draft = Draft {}
   for target in found.links.keys().sorted() {
-    references = found.links[target].references
-    if references.is_empty() { continue }
+    links = found.links[target].references
+    if links.is_empty() { continue }
     file = db.open_unchanged(TableName(target), tables)
-    for reference in references {
-      holds = reference.offender_count == 0
-      rows = if holds { [] } else { report_references.offending_rows(table, file, reference) }
-      if not report_references.is_likely(table, target, file, reference, rows) { continue }
-
-      listed = ListedRule {
-        table: name,
-        columns: [table.columns[reference.column].name],
-        kind: :refers_to(target, [file.summary(reference.target_column).name]),
+    for reference in links {
+      is_near_miss = reference.offender_count > 0
+      rows = if is_near_miss {
+        report_references.offending_rows(table, file, reference)
+      } else {
+        []
       }
 
-      if holds { draft.holding.push(listed) } else { draft.near_misses.push(listed) }
+      if not report_references.is_likely(table, target, file, reference, rows) { continue }
+
+      listed = reference_with_names(name, table, target, file, reference)
+      if is_near_miss { draft.near_misses.push(listed) } else { draft.holding.push(listed) }
     }
   }
 
   draft
+}
+
+spec fn is_sound(
+  found: Progress,
+  name: Str,
+  table: Table,
+  tables: Fingerprints,
+  versions: Versions,
+) -> Bool {
+  table_file.reads_agree(versions)
+    and found.is_right(name, versions)
+    and progress.is_current(found, name, tables)
+    and versions.get(found.fingerprint) == table
+}
+
+fn reference_with_names(
+  name: Str,
+  table: Table,
+  target: Str,
+  file: TableFile,
+  reference: Reference,
+) -> ListedRule {
+  claim every tables: Fingerprints {
+    every versions: Versions {
+      if tables.get(name) is some(fingerprint)
+          and versions.get(fingerprint) == table
+          and tables.get(target) == file.fingerprint
+          and file.is_in(versions)
+          and reference.is_exact(table, versions[file.fingerprint])
+          and reference.offender_count == 0 {
+        holds(result, tables, versions)
+      }
+    }
+  }
+
+  ListedRule {
+    table: name,
+    columns: [table.columns[reference.column].name],
+    kind: :refers_to(target, [file.summary(reference.target_column).name]),
+  }
 }

@@ -83,6 +83,13 @@ claim before checker.print_verdict(rule, verdict, _, _) {
   }
 }
 
+// By that same count, every rule that's drafted as a plain line holds.
+claim before drafts.print_plain(rule) {
+  last database.Database.fingerprints returned current and every versions: Versions {
+    if progress.is_disk_faithful(versions) { drafts.holds(rule, current, versions) }
+  }
+}
+
 // Nothing is saved or removed until the folder has been found to be a database, or, by an import,
 // to have nothing in the way of one.
 claim before io.remove(_, _) { last database.is_database returned true }
