@@ -113,16 +113,8 @@ spec fn translates(codes: [u32?], column: Column, target: Column) -> Bool {
 fn translate(column: Column, target: Column) -> List<u32?> {
   claim result.size == column.values.size + 1, translates(result, column, target)
 
-  proof {
-    tables.values_ascend(column)
-    tables.values_ascend(target)
-  }
-
   var codes: List<u32?> = [none], next = 0
   for at, value in column.values {
-    invariant 0 <= next <= target.values.size,
-      codes.size == at + 1,
-      translates(codes, column, target)
     invariant at == column.values.size
       or every passed in target.values[..next] { passed < column.values[at] }
 

@@ -51,8 +51,6 @@ proof fn parts_keep_order(lists: [[u32]], column: Column) {
 
   prove every list in lists {
     every code: Int { is_in_order(having(list, column, code)) }
-  } by {
-    unfold having(list, column, code)
   }
 }
 
