@@ -11,6 +11,7 @@ import ./tables { Column, Table }
 import ./verdicts { Verdict }
 
 pub data InvalidList { line: Int, reason: Text }
+pub data OutputLost {}
 
 // `tables` has just the tables that the rules name.
 data Checklist { rules: List<ListedRule>, tables: Fingerprints }
@@ -64,6 +65,9 @@ pub fn check(folder: Path, file: Path?, max_rows: Size) -> Size {
   }
 
   Console.print("{list.rules.size.with_noun("rule")} checked, {broken_count.with_commas()} broken")
+
+  // The runtime only reports lost output if the exit code would be 0.
+  if Stdout.flush() is :failed(_) { fail OutputLost {} }
   broken_count
 }
 

@@ -21,6 +21,7 @@ import ./verdicts
 
 const unfinished_exit_code: u8 = 3
 const broken_exit_code: u8 = 4
+const lost_output_exit_code: u8 = 101
 
 // Whenever a profile saves, and so wherever it's killed, the findings are right for the tables
 // whose fingerprints they carry.
@@ -241,6 +242,9 @@ fn main() -> u8 {
       io.Error(failure) => failure.unquoted()
       dumps.InvalidDump(invalid) => "line {invalid.line}: {invalid.problem}"
       checker.InvalidList(invalid) => "line {invalid.line}: {invalid.reason}"
+      checker.OutputLost(_) => {
+        return io.report(lost_output_exit_code, "keyscan: standard output couldn't be written")
+      }
       DumpInDatabase(dump) => {
         "{dump.path} is among the database's own files, so choose another folder"
       }

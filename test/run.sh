@@ -27,3 +27,13 @@ diff - checked <<END
 [holds] wide: ($columns) refers to wide($columns)
 2 rules checked, 0 broken
 END
+
+# A broken rule doesn't hide that its verdict was lost, and a slow reader loses nothing.
+echo 'wide: (1) is a key' > list
+code=0
+"$PROGRAM" check db list > /dev/full 2> error || code=$?
+test "$code" = 101
+echo "keyscan: standard output couldn't be written" | diff - error
+cat list list list list list list list list | "$PROGRAM" check db 2> error | { sleep 3; tail -n 1; } |
+  grep -qx '8 rules checked, 8 broken'
+test ! -s error
