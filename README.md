@@ -1,6 +1,6 @@
 # keyscan
 
-Finds the rules of an undocumented database: its keys, the columns that determine others, and likely references between tables. It also lists near misses, with the rows that break them.
+Finds the rules of an undocumented database: its keys, the columns that determine others, and likely references between tables. It also lists near misses, with the rows that break them, and drafts a list of rules that you can check against the next dump.
 
 Import a CSV dump of each table into a folder, profile the folder, and read the report. `stet build` writes the program to tmp/main.
 
@@ -31,9 +31,42 @@ The report ends with:
 | `import DB TABLE [FILE]` | Stores a UTF-8 CSV file with a header row, or standard input, in place of any table of that name. An empty cell is a missing value, and `""` is an empty text. `--separator` is `comma`, `semicolon`, `tab` or `pipe`. |
 | `profile DB` | Searches combinations of up to `--max-columns` (3), with a `--tolerance` of 1%. It saves its progress as often as `--save-every` says (1s), so you can kill it and run it again. |
 | `report DB` | Prints what has been found, even while a profile runs. It lists up to `--rows` (10) offending rows for each near miss, or `--all-rows`. |
+| `rules DB` | Drafts a list of rules from a finished profile. |
+| `check DB [FILE]` | Checks a list of rules, from FILE or standard input, against today's tables. It lists up to `--rows` (10) offending rows for each rule, or `--all-rows`. |
 | `tables DB`, `export DB TABLE`, `drop DB TABLE` | List the tables and their columns, print one as CSV, or remove one. |
 
-The exit code is 1 for a failure, 2 for a wrong command line, and 3 for a report whose profile is unfinished. If standard output can't be written, it's 101, or 1 for `export`.
+The exit code is 1 for a failure, 2 for a wrong command line, 3 for `report` or `rules` if the profile is unfinished, and 4 for a check that finds a broken rule. If standard output can't be written, it's 101, or 1 for `export` and 3 for an unfinished report.
+
+## A list of rules
+
+`rules` prints the report's keys, dependent columns and likely references as plain lines, and its near misses behind `# `. It leaves out whatever is "perhaps by chance". Edit that draft, and check it against each new dump:
+
+    tmp/keyscan rules tmp/shop > tmp/rules.txt
+    tmp/keyscan check tmp/shop tmp/rules.txt
+
+Each line has one of these forms:
+
+    lines: (order, line) is a key
+    customers: (vat_no) is unique where present
+    customers: (zip) determines city
+    orders: currency never varies
+    returns: (order, line) refers to lines(order, line)
+
+- Brackets hold one or more columns, and a single referring column needs none. Names are quoted as in the report, such as `"unit price"`. Blank lines and lines that begin with `#` are skipped.
+- **Unique where present** is a key among just the rows that have a value in all its columns.
+- A **reference** pairs its columns in order, and leaves out rows where any of them is missing. Every other row must match one row of the target in all of them. The target needn't be unique, and may be the same table.
+
+`check` needs no profile, ignores findings and tolerance, and changes no file. It prints each rule after a verdict, and then a total:
+
+    [holds] order_lines: (order, line) is a key
+    [spare column email] customers: (id, email) is a key
+    [broken in 1 row] order_lines: customer_id refers to customers(id)
+      row 7 has no match for customer_id=9: order=104, line=1, customer_id=9
+    3 rules checked, 1 broken
+
+A spare column is the last one that a key of several could do without, and doesn't count as broken. A list is refused whole, at its first wrong line, if that has none of these forms, names an unknown table or column, repeats a column in brackets, has a column determine itself, or pairs unequal numbers of columns.
+
+A check holds one table in memory, and the columns that a rule refers to, so it's quickest if each table's rules are together. On ten million rows of 6 columns, a rule took 1 to 5 s, in up to 2.2 GB.
 
 ## The database's folder
 
@@ -77,9 +110,12 @@ The claims about a whole run are at the top of src/main.stet.
 - Each line that's passed for printing under "Keys" or "Dependent columns" begins with a rule that holds for every two rows and has no spare column. So no listed key contains a smaller key. Once the search is finished, those lines leave out none that's described above.
 - A reference is only counted among those that hold if each row that has a value has a match in the table that it names. Only such references are passed for printing under "Likely references".
 - A near miss's saved count is exact, and the report finds that many rows for it.
+- Each verdict that `check` passes for printing counts exactly the rows that break the rule as it was read, and is "broken" just if there are any. A check that doesn't fail gives a verdict to every rule that it read, and exits with 4 just if one is broken. None of this depends on findings.
+- No row breaks a rule that `rules` passes for printing as a plain line. This also takes for granted that a table's columns have different names, which an import checks.
 
 **Checked on every call.**
 - Each key or dependency is checked again on every row before it's recorded as holding, by separate code that's proved too. If they ever disagreed, the program would stop.
+- Before `rules` prints a plain line, it reads it back as `check` would. If that ever gave another rule, the program would stop.
 - A table's checksums, the rules about a column's values and codes, and what the header says of the column, are checked as it's read.
 
 **Only tested.**
@@ -88,5 +124,7 @@ The claims about a whole run are at the top of src/main.stet.
 - That every table in the folder is found.
 - That a database is told from a folder of yours, that the files which were there before it stay as they were, and that a first import can be run again after a kill.
 - The report's wording and printing, including that a near miss says "except", that no section is skipped, and that it shows every reference and near miss that was saved, once and under the right heading. Whole reports are compared with a profiler that tries everything.
+- How a list is read or refused, and a check's wording, order, totals, spare columns and listed rows. Whole outputs are compared with a checker that compares the cells as text.
+- That a draft has just the report's firm rules and near misses, in its order, and that nothing is drafted from an unfinished profile.
 - That commands end and don't crash, that files are replaced whole, and that a resumed profile keeps its work and prints its lines in the same order. The tests simulate kills, power cuts, failing disks and commands that run at once, and kill a real profile of a million rows.
 - Which references count as likely, and which rules as "perhaps by chance". Those are guesses.
