@@ -673,10 +673,7 @@ test "whatever stops a profile, and whatever changes next, it resumes to the rig
     simulate(() => { _ = run_command("profile db --save-every 0s") })
 
     _ = output_of("import db {change.table_name}", input: change.rows)
-    partial = run_command("report db")
-    expect_part_of(partial, expected)
-    expect run_command("rules db")
-      == if partial.exit_code == 0 { run_command("rules fresh-{change.name}") } else { no_draft() }
+    expect_part_of(run_command("report db"), expected)
     expect not output_of("profile db").contains("damaged")
     expect output_of("report db") == expected
   })
@@ -1053,6 +1050,23 @@ test "nothing is drafted while any table's profile is unfinished" with scenarios
     _ = output_of("profile db")
     scenarios.write_file("db/findings/returns", "")
     expect run_command("rules db") == no_draft()
+  })
+}
+
+test "whatever stops a profile, there's a draft just if the report is finished" with scenarios {
+  set_time_limit(120s)
+  change = each(Change.all)
+  scenarios.run(main, autostart: false, () => {
+    _ = report_from_scratch(change)
+    whole = CommandResult { stdout: output_of("rules fresh-{change.name}") }
+    import_shops("db")
+    simulate(() => { _ = run_command("profile db --save-every 0s") })
+
+    // A later power cut could undo a killed profile's last save, between the report and the draft.
+    scenarios.power_loss()
+    _ = output_of("import db {change.table_name}", input: change.rows)
+    is_finished = run_command("report db").exit_code == 0
+    expect run_command("rules db") == if is_finished { whole } else { no_draft() }
   })
 }
 
