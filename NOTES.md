@@ -1,7 +1,7 @@
 # Notes
 
 ## Open questions
-None.
+- Does an optional key count as a "smaller key" in rule 2? We take it that it doesn't, since it can't tell apart the rows that have no value. So if `(vat_no, name)` is a key, it's listed as well as the optional key `(vat_no)`.
 
 ## Rules that must always hold
 1. A rule is reported as holding only after every row has been checked.
@@ -15,15 +15,17 @@ None.
 9. A table's column names read back exactly as they were imported, whatever the separator.
 10. `check` calls a rule broken exactly when today's rows break it, and counts exactly its offending rows.
 11. Every plain line that `rules` prints is read by `check` as that same rule, and holds, whatever the names.
+12. A column is only listed as an optional key if today's rows make it one, and a finished report misses none. That takes at least two rows with a value, no two of those values equal, and at least two rows with none.
 
 ## Other rules
 - Values are compared as exact text, so `1`, `01` and `1.0` differ.
-- Two missing values are equal in keys and dependencies, so a column with two gaps doesn't identify rows. In references, rows with no value are left out.
+- Two missing values are equal in keys and dependencies, so a column with two gaps doesn't identify rows. In optional keys and references, rows with no value are left out.
 - Rows are numbered from 1, without the header.
 - Of the rows that repeat a key, all but the first are offenders. For a dependency, they're those without their group's commonest value, and on a tie the earliest value wins.
 - A reference is likely if the column is named after the target's table or column, or has a value that isn't a whole number of 64 bits, or repeats a value in over a tenth of its rows and uses at least half as many values as the target has. Only rows that have a match count.
 - A column is named after a table if its last words are the table's name, perhaps singular, and perhaps followed by `id` or the target column's name. So `report_id` isn't named after `ports`. Words that are run together, as in `billingcustomerid`, may be cut anywhere if they have such an ending.
-- A key or dependency is "perhaps by chance" if its left side contains a near key, or columns that nearly determine the same column.
+- A key or dependency is "perhaps by chance" if its left side contains a near key, or columns that nearly determine the same column. An optional key never is, even if it's a near miss too.
+- An unfinished report lists a table's optional keys only if it has findings for that table that it can use.
 - A column with no values refers to nothing. A table of fewer than two rows has no keys or dependencies to show.
 - Importing the same rows in the same order isn't a change, and keeps the findings.
 - A new tolerance starts each table again. A new `--max-columns` keeps what was found. A report uses the settings that each table was last profiled with.
