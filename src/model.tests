@@ -54,6 +54,17 @@ pub fn findings(table: Table, max_columns: Int, percent: Int) -> Set<Found> {
   found
 }
 
+// The columns where at least two rows have a value, no two of those are equal, and at least two
+// rows have none.
+pub fn optional_keys(table: Table) -> List<Int> {
+  List.filled_by(table.columns.size, column => column).filter(column => {
+    values = present_cells(table, column)
+    values.size >= 2
+      and values.all(value => values.count(other => other == value) == 1)
+      and table.row_count - values.size >= 2
+  })
+}
+
 // Every reference that a profile should find from one table to another: its column, its target's
 // column and its number of offending rows.
 pub fn references(
