@@ -3,6 +3,7 @@
 import ./database { Database, TableName }
 import ./matching
 import ./mending
+import ./optional_keys
 import ./progress { Fingerprints, Progress }
 import ./references { Reference }
 import ./report
@@ -108,7 +109,13 @@ fn of_findings(name: Str, table: Table, findings: [Finding]) -> Draft {
     }
   }
 
-  Draft { holding: keys + dependencies, near_misses }
+  Draft { holding: keys + of_optional_keys(name, table) + dependencies, near_misses }
+}
+
+fn of_optional_keys(name: Str, table: Table) -> List<ListedRule> {
+  optional_keys.of_table(table).map(column => {
+    ListedRule { table: name, columns: [table.columns[column].name], kind: :unique_where_present }
+  })
 }
 
 fn with_names(name: Str, table: Table, rule: Rule) -> ListedRule {

@@ -37,6 +37,12 @@ pub fn expected(tables: Map<Text, Table>, max_columns: Int, percent: Int) -> Lis
       facts.append(with_rows("{name}: {rule_text(left, right)}", count, rows))
     }
 
+    for column in model.optional_keys(table) {
+      count = model.present_rows(table, [column]).size
+      statement = "{name}: (c{column}) is unique where present, with a value in {count} rows"
+      facts.append(with_rows(statement, 0, []))
+    }
+
     for other, to in tables {
       for (column, target, count) in model.references(table, to, other == name, percent) {
         rows = model.stray_rows(table, column, to, target)

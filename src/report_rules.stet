@@ -1,9 +1,10 @@
 // The report's lines about keys and dependencies.
 import ./display
 import ./offenders { Offender }
+import ./optional_keys
 import ./rules { Rule }
 import ./search { Finding, Knowledge }
-import ./tables { Table }
+import ./tables { Column, Table }
 
 // The line begins with the words for this rule.
 pub spec fn states(line: Text, table: Table, rule: Rule) -> Bool {
@@ -37,7 +38,7 @@ fn is_listed(finding: Finding, are_keys: Bool) -> Bool {
 }
 
 // A few bad rows turn one true rule into many longer ones that hold by chance. So a rule that adds
-// columns to a near miss says so, and comes after the others.
+// columns to a near miss says so, and comes after the others, and after the optional keys.
 pub fn holding(table: Table, findings: [Finding], are_keys: Bool) -> List<Text> {
   claim state_holding(result, table, findings, are_keys)
 
@@ -56,7 +57,16 @@ pub fn holding(table: Table, findings: [Finding], are_keys: Bool) -> List<Text> 
     }
   }
 
-  firm + doubtful
+  if are_keys { firm + optional_key_lines(table) + doubtful } else { firm + doubtful }
+}
+
+fn optional_key_lines(table: Table) -> List<Text> {
+  optional_keys.of_table(table).map(column => optional_key_line(table.columns[column]))
+}
+
+fn optional_key_line(column: Column) -> Text {
+  rows = (column.codes.size - column.missing_count()).with_noun("row")
+  "({display.text(column.name)}) is unique where present, with a value in {rows}"
 }
 
 // The near miss that the rule only adds columns to, so that it holds perhaps by chance.
