@@ -6,7 +6,7 @@ import ./facts
 import ./model { Percent }
 import ./model_check
 import ./rules { Rule }
-import ./samples { RowCount, random_table }
+import ./samples { RowCount, random_table, sparse_table }
 import ./search { Finding }
 
 const people = "id,name\n1,Ann\n2,\n3,Ann\n"
@@ -592,8 +592,12 @@ test "a table of no rows or one has no rules to show" with scenarios {
 
 fn import_random(edit stored: Map<Text, Table>, name: Str, seed: Int, row_count: RowCount) {
   stored[name] = random_table(seed, row_count)
+  import_as_dump(name, stored[name])
+}
+
+fn import_as_dump(name: Str, table: Table) {
   var dump = List<u8>()
-  dumps.write(stored[name], line => dump.extend(line))
+  dumps.write(table, line => dump.extend(line))
   _ = output_of("import db {name}", input: dump.utf8_lossy())
 }
 
@@ -1242,5 +1246,25 @@ test "a database that was profiled before there were optional keys has them" wit
     expect output_of("report db")
       .ends_with("  Keys\n    (vat_no) is unique where present, with a value in 2 rows\n")
     expect output_of("rules db") == "t: (vat_no) is unique where present\n"
+  })
+}
+
+test "the report and the draft are right for a table with many missing values" (
+  seed: u32,
+  row_count: FewRows,
+  percent: Percent,
+) with scenarios {
+  set_time_limit(120s)
+  var stored = Map<Text, Table>()
+  stored["t"] = sparse_table(seed, row_count)
+  scenarios.run(main, autostart: false, () => {
+    import_as_dump("t", stored["t"])
+    _ = output_of("profile db --tolerance {3 * percent}")
+    expect facts.in_report(output_of("report db --all-rows"))
+      == facts.expected(stored, 3, 3 * percent)
+
+    draft = output_of("rules db")
+    expect draft == copied_from(output_of("report db --rows 0"))
+    expect_draft_holds(draft)
   })
 }

@@ -49,3 +49,21 @@ pub fn random_table(seed: Int, row_count: RowCount) -> Table {
 
   Table { row_count, columns }
 }
+
+// A table of five columns with many missing values, and others that are seldom repeated, so that
+// optional keys are common, and so are columns that just fail to be one.
+pub fn sparse_table(seed: Int, row_count: RowCount) -> Table {
+  var rng = random.new(seed)
+  columns = List.filled_by(5, at => {
+    var builder = ColumnBuilder("c{at}")
+    gap_chance = [0.1, 0.5, 0.9][rng.below(3)]
+    for row in 0..row_count {
+      number = if rng.chance(0.05) { rng.below(row_count) } else { row }
+      builder.add(if rng.chance(gap_chance) { none } else { "{number}"[..] })
+    }
+
+    builder.finish()
+  })
+
+  Table { row_count, columns }
+}

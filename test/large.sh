@@ -73,3 +73,14 @@ code=0
 test "$code" = 4
 diff verdicts checked
 test "$("$PROGRAM" check db list --all-rows | grep -c '^  row ')" = 750002
+
+# Two columns have a value in every other row, and only the last row repeats one.
+awk 'BEGIN {
+  print "invoice_no,receipt_no"
+  for (i = 1; i <= 500000; i++) printf ",\nI%d,R%d\n", i, i % 499999
+}' | "$PROGRAM" import sparse orders
+"$PROGRAM" profile sparse > /dev/null
+"$PROGRAM" report sparse | grep 'where present' > optional
+echo '    (invoice_no) is unique where present, with a value in 500,000 rows' | diff - optional
+"$PROGRAM" rules sparse | grep 'where present' > optional
+echo 'orders: (invoice_no) is unique where present' | diff - optional
