@@ -3,6 +3,7 @@
 import ./database { Database, TableName }
 import ./matching
 import ./mending
+import ./offenders
 import ./optional_keys
 import ./progress { Fingerprints, Progress }
 import ./references { Reference }
@@ -109,13 +110,19 @@ fn of_findings(name: Str, table: Table, findings: [Finding]) -> Draft {
     }
   }
 
-  Draft { holding: keys + of_optional_keys(name, table) + dependencies, near_misses }
+  for column in optional_keys.of_table(table) {
+    keys.push(optional_key_with_names(name, table, column))
+  }
+
+  Draft { holding: keys + dependencies, near_misses }
 }
 
-fn of_optional_keys(name: Str, table: Table) -> List<ListedRule> {
-  optional_keys.of_table(table).map(column => {
-    ListedRule { table: name, columns: [table.columns[column].name], kind: :unique_where_present }
-  })
+fn optional_key_with_names(name: Str, table: Table, column: Int) -> ListedRule {
+  claim if offenders.repeats_where_present(table, [column]).is_empty() {
+    holds_in(result, name, table)
+  }
+
+  ListedRule { table: name, columns: [table.columns[column].name], kind: :unique_where_present }
 }
 
 fn with_names(name: Str, table: Table, rule: Rule) -> ListedRule {

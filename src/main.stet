@@ -46,6 +46,12 @@ claim before report.print_section(section, lines) {
     }
 }
 
+// No optional key is left out of the keys, whatever was saved.
+claim before report.print_section(section, lines) {
+  last table_file.TableFile.read_table returned table
+    and if section is :keys { report_rules.omit_no_optional_key(lines, table) }
+}
+
 // A near miss is shown with the fewest rows that would have to go.
 claim before report_rules.near_miss_lines(table, finding, _) {
   every versions: Versions {

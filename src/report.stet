@@ -18,11 +18,12 @@ pub table Section | title: Str {
   chance          | "Values that fit another column, perhaps by chance"
 }
 
-// Each line states a rule that holds for every two rows and has no spare column.
+// Each line states a rule that holds for every two rows and has no spare column, or else, among
+// keys, an optional key.
 pub spec fn all_hold(lines: [Text], table: Table, are_keys: Bool) -> Bool {
   opaque
   every line in lines {
-    any rule: Rule {
+    (are_keys and report_rules.states_optional_key(line, table)) or any rule: Rule {
       report_rules.states(line, table, rule)
         and (rule.right is none) == are_keys
         and rules.is_minimal_rule(table, rule)

@@ -13,7 +13,29 @@ pub spec fn states(line: Text, table: Table, rule: Rule) -> Bool {
     and if statement(table, rule) returns words { line.starts_with(words) }
 }
 
-// The lines state just the keys, or just the dependencies, that were found to hold.
+// The line is the one for a column that's an optional key.
+pub spec fn states_optional_key(line: Text, table: Table) -> Bool {
+  any column in table.columns {
+    optional_keys.is_optional_key(column) and is_line_of(line, column)
+  }
+}
+
+pub spec fn omit_no_optional_key(lines: [Text], table: Table) -> Bool {
+  every column in table.columns {
+    if optional_keys.is_optional_key(column) {
+      any line in lines { is_line_of(line, column) }
+    }
+  }
+}
+
+spec fn is_line_of(line: Text, column: Column) -> Bool {
+  opaque
+  optional_key_line(column) returns _
+    and if optional_key_line(column) returns words { line == words }
+}
+
+// The lines state just the keys, or just the dependencies, that were found to hold. Among keys,
+// they may also state optional ones.
 pub spec fn state_holding(
   lines: [Text],
   table: Table,
@@ -21,7 +43,7 @@ pub spec fn state_holding(
   are_keys: Bool,
 ) -> Bool {
   are_found = every line in lines {
-    any finding in findings {
+    (are_keys and states_optional_key(line, table)) or any finding in findings {
       is_listed(finding, are_keys) and states(line, table, finding.rule)
     }
   }
@@ -41,6 +63,7 @@ fn is_listed(finding: Finding, are_keys: Bool) -> Bool {
 // columns to a near miss says so, and comes after the others, and after the optional keys.
 pub fn holding(table: Table, findings: [Finding], are_keys: Bool) -> List<Text> {
   claim state_holding(result, table, findings, are_keys)
+  claim if are_keys { omit_no_optional_key(result, table) }
 
   knowledge = Knowledge(findings)
   var firm = List<Text>(), doubtful = List<Text>()
@@ -61,6 +84,9 @@ pub fn holding(table: Table, findings: [Finding], are_keys: Bool) -> List<Text> 
 }
 
 fn optional_key_lines(table: Table) -> List<Text> {
+  claim every line in result { states_optional_key(line, table) }
+  claim omit_no_optional_key(result, table)
+
   optional_keys.of_table(table).map(column => optional_key_line(table.columns[column]))
 }
 
