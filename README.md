@@ -39,7 +39,7 @@ The exit code is 1 for a failure, 2 for a wrong command line, 3 for `report` or 
 
 ## A list of rules
 
-`rules` prints the report's keys, dependent columns and likely references as plain lines, and its near misses behind `# `. It leaves out whatever is "perhaps by chance". Edit that draft, and check it against each new dump:
+`rules` prints the report's keys, optional keys, dependent columns and likely references as plain lines, and its near misses behind `# `. It leaves out whatever is "perhaps by chance". Edit that draft, and check it against each new dump:
 
     tmp/keyscan rules tmp/shop > tmp/rules.txt
     tmp/keyscan check tmp/shop tmp/rules.txt
@@ -84,6 +84,7 @@ The folder is trusted, so forged findings would be believed. **If you get a data
 ## What it reports
 
 - A **key** tells all the rows apart, and a **dependency** is columns that determine another. Neither is listed if some of its columns would do. Nor is a dependency on a key.
+- An **optional key** is a single column where at least two rows have a value, no two of those values are equal, and at least two rows have none. It's listed under "Keys", before any that are "perhaps by chance", as `(vat_no) is unique where present, with a value in 1,200 rows`. The tolerance plays no part. It's worked out from the table itself, so a database that an earlier version profiled needs no new profile.
 - A **reference** goes from a column to one that has all its values, and whose own values are all different, or are within the tolerance of that.
 - A **near miss** would hold without a few rows. The tolerance is a share of the rows that test the rule, rounded down: all rows for a key, those that repeat an earlier row's left side for a dependency, and those with a value for a reference. So raise it for tables of under 100 rows. A near miss isn't listed if some of its columns already make one.
 
@@ -99,6 +100,7 @@ The claims about a whole run are at the top of src/main.stet.
 - An import names each column exactly as the CSV library read it from the header.
 - A column keeps the name and the cells that it was given. Its values are in order, different and each in use, and its codes are in range, so a rule holds of the codes just if it holds of the cells.
 - A search records just the keys, dependencies and near misses that are described above, among the combinations that it has passed. So samples and earlier findings lose no rule, wherever it stops and resumes. The same goes for the references between two tables.
+- The optional keys that are found are just the columns that are described above, in the table's order. The lines that are passed for printing under "Keys" have one for each, whatever findings were saved.
 - The rows that are found for a near key or dependency each break it together with a row that stays. It holds without them, and wouldn't without fewer. For a reference, they're just the rows whose value no row of the target has.
 - Saved findings are only loaded if they don't name another table and their table still has the fingerprint that they were saved with, and references only if their target does too. Findings that match in all of that decode as they were encoded.
 - A report that doesn't fail counts as finished just if every table that was found in the folder has current findings, with no combination or other table left to search. Otherwise its exit code is 3.
@@ -107,7 +109,7 @@ The claims about a whole run are at the top of src/main.stet.
 
 **Proved, if the files can be trusted.** These take for granted that every header and column which is read under one fingerprint belongs to one table, and that any findings which are read were right when they were saved. The first point below shows that a profile only saves such findings, but a forged file with a valid checksum would be believed.
 - Whenever a profile saves, the findings are right for the tables whose fingerprints they carry, including the targets that it kept from earlier tables.
-- Each line that's passed for printing under "Keys" or "Dependent columns" begins with a rule that holds for every two rows and has no spare column. So no listed key contains a smaller key. Once the search is finished, those lines leave out none that's described above.
+- Each line that's passed for printing under "Keys" or "Dependent columns" begins with a rule that holds for every two rows and has no spare column, or else is under "Keys" and is the line of a column that's an optional key. So no listed key contains a smaller key, though it may contain an optional one. Once the search is finished, those lines leave out none that's described above.
 - A reference is only counted among those that hold if each row that has a value has a match in the table that it names. Only such references are passed for printing under "Likely references".
 - A near miss's saved count is exact, and the report finds that many rows for it.
 - Each verdict that `check` passes for printing counts exactly the rows that break the rule as it was read, and is "broken" just if there are any. A check that doesn't fail gives a verdict to every rule that it read, and exits with 4 just if one is broken. None of this depends on findings.
@@ -123,7 +125,7 @@ The claims about a whole run are at the top of src/main.stet.
 - That a CSV file's cells reach the columns, that a table reads back as it was stored, column names included, and that a changed table gets a new fingerprint, which is a SHA-256 over its contents.
 - That every table in the folder is found.
 - That a database is told from a folder of yours, that the files which were there before it stay as they were, and that a first import can be run again after a kill.
-- The report's wording and printing, including that a near miss says "except", that no section is skipped, and that it shows every reference and near miss that was saved, once and under the right heading. Whole reports are compared with a profiler that tries everything.
+- The report's wording and printing, including that a near miss says "except", an optional key's count of rows and its place among the keys, that no section is skipped, and that it shows every reference and near miss that was saved, once and under the right heading. Whole reports are compared with a profiler that tries everything.
 - How a list is read or refused, and a check's wording, order, totals, spare columns and listed rows. Whole outputs are compared with a checker that compares the cells as text.
 - That a draft has just the report's firm rules and near misses, in its order, and that nothing is drafted from an unfinished profile.
 - That commands end and don't crash, that files are replaced whole, and that a resumed profile keeps its work and prints its lines in the same order. The tests simulate kills, power cuts, failing disks and commands that run at once, and kill a real profile of a million rows.
