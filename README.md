@@ -94,39 +94,40 @@ A profile holds one table in memory, and the unique columns of the others. A mil
 
 ## How sure it is
 
-The claims about a whole run are at the top of src/main.stet.
+The proofs cover what's found and counted. **Reading your CSV and your list, and wording and printing the answers, are only tested.** So where a point below says that something is listed or drafted, it's proved that the right thing was chosen, but not that its line reaches you with the right names and numbers. The claims about a whole run are at the top of src/main.stet.
 
 **Proved.**
 - An import names each column exactly as the CSV library read it from the header.
-- A column keeps the name and the cells that it was given. Its values are in order, different and each in use, and its codes are in range, so a rule holds of the codes just if it holds of the cells.
-- A search records just the keys, dependencies and near misses that are described above, among the combinations that it has passed. So samples and earlier findings lose no rule, wherever it stops and resumes. The same goes for the references between two tables.
-- The optional keys that are found are just the columns that are described above, in the table's order. The lines that are passed for printing under "Keys" have one for each, whatever findings were saved.
+- A column in memory keeps the name and the cells that it was given. It has a number in place of each value, and a rule holds of those numbers just if it holds of the cells.
+- A search finds just the keys, dependencies, references and near misses that are described above, as far as it has got. So samples and earlier findings lose no rule, wherever it stops.
+- The optional keys that are found are just those that are described above, in the table's order. Whenever a report lists a table's keys, it includes them all. It lists none for a table that has no usable findings.
 - The rows that are found for a near key or dependency each break it together with a row that stays. It holds without them, and wouldn't without fewer. For a reference, they're just the rows whose value no row of the target has.
-- Saved findings are only loaded if they don't name another table and their table still has the fingerprint that they were saved with, and references only if their target does too. Findings that match in all of that decode as they were encoded.
-- A report that doesn't fail counts as finished just if every table that was found in the folder has current findings, with no combination or other table left to search. Otherwise its exit code is 3.
-- A profile that succeeds has saved a finished search, with the settings that it was given, for every table that was found in the folder.
-- Nothing is saved or removed until a check has said that the folder is a database or, for an import, that its tables/ and findings/ have nothing in them. The checks themselves are only tested.
+- Saved findings are only used if their table still has the same fingerprint (a SHA-256 of its contents), and references only if their target does too. Findings that name another table aren't used. Those that pass these checks decode as they were encoded.
+- A report that doesn't fail counts as finished just if every table that it found has up-to-date findings, with nothing left to search. Otherwise it exits with 3.
+- A profile that succeeds has saved a finished search for every table that it found, with the settings that it was given.
+- Nothing is saved or removed until a check has said that the folder is a database or, for an import, that its tables/ and findings/ are empty. Those checks themselves are only tested.
 
-**Proved, if the files can be trusted.** These take for granted that every header and column which is read under one fingerprint belongs to one table, and that any findings which are read were right when they were saved. The first point below shows that a profile only saves such findings, but a forged file with a valid checksum would be believed.
-- Whenever a profile saves, the findings are right for the tables whose fingerprints they carry, including the targets that it kept from earlier tables.
-- Each line that's passed for printing under "Keys" or "Dependent columns" begins with a rule that holds for every two rows and has no spare column, or else is under "Keys" and is the line of a column that's an optional key. So no listed key contains a smaller key, though it may contain an optional one. Once the search is finished, those lines leave out none that's described above.
-- A reference is only counted among those that hold if each row that has a value has a match in the table that it names. Only such references are passed for printing under "Likely references".
-- A near miss's saved count is exact, and the report finds that many rows for it.
-- Each verdict that `check` passes for printing counts exactly the rows that break the rule as it was read, and is "broken" just if there are any. A check that doesn't fail gives a verdict to every rule that it read, and exits with 4 just if one is broken. None of this depends on findings.
-- No row breaks a rule that `rules` passes for printing as a plain line. This also takes for granted that a table's columns have different names, which an import checks.
+**Proved, if the files can be trusted.** These take for granted that a fingerprint stands for just one table, and that saved findings were right when they were saved. By the first point, a profile saves no others, but a forged file with a valid checksum would be believed.
+- Whenever a profile saves, its findings are right for the tables that it read.
+- Each key or dependency that's listed holds in every row, and has no spare column. So no listed key contains a smaller key, though it may contain an optional one. Once the search is finished, none of up to `--max-columns` is left out.
+- A column is only listed as an optional key if it is one.
+- A reference is only listed under "Likely references" if every row that has a value has a match in the target.
+- A near miss's count is exact, and the report finds that many rows for it.
+- `check` counts exactly the rows that break each rule, as it read that rule. If it doesn't fail, it judges every rule that it read, and exits with 4 just if one is broken. None of this depends on findings.
+- No row breaks a rule that `rules` drafts as holding. This also takes for granted that a table's columns have different names, which an import checks.
 
 **Checked on every call.**
-- Each key or dependency is checked again on every row before it's recorded as holding, by separate code that's proved too. If they ever disagreed, the program would stop.
-- Before `rules` prints a plain line, it reads it back as `check` would. If that ever gave another rule, the program would stop.
-- A table's checksums, the rules about a column's values and codes, and what the header says of the column, are checked as it's read.
+- Before a profile records a key or dependency as holding, separate code, which is proved too, checks it again on every row. If the two ever disagreed, the program would stop.
+- Before `rules` prints a rule that holds, it reads the line back as `check` would. If that ever gave another rule, the program would stop.
+- Each column that's read from a table's file is checked against its checksum and the file's header, and for values that are out of order or out of range.
 
 **Only tested.**
-- That each `--separator` splits at its own character and no other.
-- That a CSV file's cells reach the columns, that a table reads back as it was stored, column names included, and that a changed table gets a new fingerprint, which is a SHA-256 over its contents.
+- That the command line's options reach the commands, and that each `--separator` splits at its own character and no other.
+- That a CSV file's cells reach the columns, that a table reads back as it was stored, column names included, and that a changed table gets a new fingerprint.
 - That every table in the folder is found.
 - That a database is told from a folder of yours, that the files which were there before it stay as they were, and that a first import can be run again after a kill.
-- The report's wording and printing, including that a near miss says "except", an optional key's count of rows and its place among the keys, that no section is skipped, and that it shows every reference and near miss that was saved, once and under the right heading. Whole reports are compared with a profiler that tries everything.
-- How a list is read or refused, and a check's wording, order, totals, spare columns and listed rows. Whole outputs are compared with a checker that compares the cells as text.
-- That a draft has just the report's firm rules and near misses, in its order, and that nothing is drafted from an unfinished profile.
+- The report's text: that each line names the right columns, that a near miss says "except", an optional key's count of rows and its place among the keys, that no section is skipped, and that every saved reference and near miss is shown once, under the right heading. Whole reports are compared with a profiler that tries everything.
+- How a list is read or refused, and a check's text: the word and count in each verdict, the order, totals, spare columns and listed rows. Whole outputs are compared with a checker that compares the cells as text.
+- That a draft has just the report's firm rules, optional keys and near misses, in its order, that each near miss is behind `# `, and that nothing is drafted from an unfinished profile.
 - That commands end and don't crash, that files are replaced whole, and that a resumed profile keeps its work and prints its lines in the same order. The tests simulate kills, power cuts, failing disks and commands that run at once, and kill a real profile of a million rows.
 - Which references count as likely, and which rules as "perhaps by chance". Those are guesses.
