@@ -64,3 +64,58 @@ I tried each of these. The program does as README.md or NOTES.md says, or they'r
 - **Some plain names aren't matched.** `customer_id` only "fits" `public.customers(id)`, unless its values make that likely, so the draft leaves it out. So does `Élève_id` with `élèves`, though `Eleve_id` refers to `eleves`.
 - **A dump that writes a missing value as `NULL` or `\N`** is imported with those as texts, and no warning. Its optional keys are then missed.
 - **An import waits for a check that's still reading its list.** So `(keyscan import db t t.csv >&2; cat rules.txt) | keyscan check db` hangs, with no message, if the check gets there first.
+
+## 2027-01-08, of 7c069fc
+
+A second review of the same code, which looked where the first didn't. Three more bugs: one of speed, and two small ones in which references count as likely. I found no false rule, wrong count, lost table or panic.
+
+### What I tried
+- About 19,000 reports on random small databases, while tables were replaced, put back and dropped, and `--tolerance` and `--max-columns` went up and down. Keys, dependencies, references, near misses and every offending row matched a separate model, which didn't judge the order of rules or which references are likely. Every export matched its dump.
+- 40 million rows, a column of 4.4 GB, a cell of 3 million lines, and 1,500 tables with a limit of 32 open files.
+- Databases that three earlier versions had made and profiled. Their reports matched fresh ones.
+- Six loops of import, profile, report, drop and rules at once. SIGINT, SIGTERM and SIGHUP during an import and a profile, and a write that fails part way. Input, output and a lock that each stalled for over 5 minutes.
+- Options before DB, odd paths, paths that aren't UTF-8, and named pipes.
+- Changing one thing in a large table to compare times: a repeated row, the rows' order, and how sparse it is.
+
+### Bugs, worst first
+
+**1. One repeated row takes a profile from 15 s to over 6 minutes.** This table has an id and 40 columns of readings or amounts:
+
+    python3 -c '
+    import random
+    print("id", *(f"c{i}" for i in range(40)), sep=",")
+    for row in range(500_000): print(row, *(random.randrange(10**7) for _ in range(40)), sep=",")
+    ' > t.csv
+    keyscan import clean t t.csv && keyscan profile clean
+    (cat t.csv; tail -1 t.csv) | keyscan import db t && keyscan profile db
+
+The second profile should take about as long as the first. By their own counts they do the same work, 32,881 rules scanned, and a row that was entered twice is just what near misses are for. The first took 15 s, and the second 372 s.
+
+**2. A capital with an accent cuts a word in two, so a chance reference is drafted.**
+
+    (echo id; seq 50) | keyscan import db commandes
+    printf 'PRÉCOMMANDE_ID\n1\n2\n' | keyscan import db paiements
+    keyscan profile db && keyscan rules db
+
+The column should only "fit" `commandes(id)`, as `PRECOMMANDE_ID` and `précommande_id` do. It's NOTES.md's own case of `report_id` and `ports`. The report has it under "Likely references", and `rules` drafts `paiements: "PRÉCOMMANDE_ID" refers to commandes(id)` as a plain line.
+
+**3. A column named `TABLE.id` isn't taken to be named after its table.** Flattened JSON has such names.
+
+    (echo id; seq 50) | keyscan import db commandes
+    printf 'commande.id\n1\n2\n' | keyscan import db paiements
+    keyscan profile db && keyscan rules db
+
+By NOTES.md the reference is likely, since the column's words are the table's name in the singular, and `id`. It is for `commande id`, and a dot does part words in `billing.commande_id`. The report has it as "perhaps by chance", and `rules` leaves it out. The same happens with `commande/id`.
+
+### For the owner to decide
+I tried each of these. The program does as README.md or NOTES.md says, or they're silent, but a user could be hurt.
+
+- **Resuming without the options throws the work away.** After `profile db --tolerance 5` is killed, a plain `profile db` discards its findings and starts again at 1%. An unfinished report says only to run `keyscan profile`.
+- **A killed profile can leave a report that counts as finished.** I profiled 1,500 tables at 1%, and killed a second profile at 5%. `report` and `rules` exited with 0, though 267 tables were still at 1%. Only the report's line under each table shows that.
+- **One repeated row buries the report.** In bug 1 it grows from 784 lines to 32,026, of which 30,460 are dependencies "perhaps by chance". The draft leaves those out.
+- **Samples can stop helping.** With 500,000 rows and 41 columns, of which 20 are empty in the older half, a profile took 190 s, and 35 s with the rows reversed. With 300,000 rows and 40 columns that each have a value in 2% of rows, it took 250 s, and 2.5 s at 0.5%.
+- **A dump that quotes every cell has no missing values.** Each `""` is an empty text, so a `customer_id` that's blank in half its rows loses its reference, and a `vat` its optional key, with no warning.
+- **A forgotten `--separator` isn't noticed.** A dump with semicolons becomes one column, and the draft has `("id;name") is a key`.
+- **Unrelated counters are drafted as references unless they're named `id`.** Two tables that each number their rows in `pk` give `d: pk refers to e(pk)`. A table's own id gives `order_items: order_item_id refers to items(item_id)`.
+- **Every filled column of a one-row table is a target.** If both are always `true`, `orders: paid refers to settings(active)` is drafted as a plain line.
+- **A true dependency is left out of the draft if its column seldom varies.** With 5 Swiss rows in 1,000, `(country) determines currency` is "perhaps by chance". The draft has only the false `# t: currency never varies`.
