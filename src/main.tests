@@ -1268,3 +1268,18 @@ test "the report and the draft are right for a table with many missing values" (
     expect_draft_holds(draft)
   })
 }
+
+test "a key that contains an optional key is neither reported nor drafted" with scenarios {
+  keys = "  Keys\n    (vat_no) is unique where present, with a value in 2 rows\n"
+  scenarios.run(main, autostart: false, () => {
+    _ = output_of("import db t", input: "vat_no,name\nV1,ann\nV2,ann\n,ann\n,bob\n")
+    expect output_of("profile db") == work("t", 8, "1 table")
+    expect output_of("report db").ends_with(keys)
+    expect output_of("rules db") == "t: (vat_no) is unique where present\n"
+    expect_draft_holds("t: (vat_no, name) is a key")
+
+    _ = output_of("import db u", input: people)
+    partial = run_command("report db")
+    expect partial.exit_code == 3 and partial.stdout.contains("{keys}  Unfinished")
+  })
+}
