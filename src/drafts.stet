@@ -24,16 +24,30 @@ spec fn are_names_distinct(versions: Versions) -> Bool {
   every _, table in versions { table.columns.all_distinct(column => column.name) }
 }
 
-// No row breaks the rule, as `check` counts them.
-pub spec fn holds(rule: ListedRule, tables: Fingerprints, versions: Versions) -> Bool {
+// No row breaks the rule, as `check` counts them, and if it's a key, it contains no smaller one.
+pub spec fn is_right(rule: ListedRule, tables: Fingerprints, versions: Versions) -> Bool {
   opaque
-  if are_names_distinct(versions) { verdicts.count_in(rule, tables, versions) == 0 }
+  if are_names_distinct(versions) {
+    verdicts.count_in(rule, tables, versions) == 0
+      and tables.get(rule.table) is some(fingerprint)
+      and versions.get(fingerprint) is some(table)
+      and if rule.kind is :key {
+        has_no_smaller_key(table, rule.columns.map(name => table.index_of(name)))
+      }
+  }
 }
 
-spec fn all_hold(list: [ListedRule], tables: Fingerprints) -> Bool {
+spec fn has_no_smaller_key(table: Table, columns: [Int]) -> Bool {
+  opaque
+  not optional_keys.is_any_among(table, columns) and every part: List<Int> {
+    if rules.is_smaller(part, columns) { not rules.holds(table, part, none) }
+  }
+}
+
+spec fn are_right(list: [ListedRule], tables: Fingerprints) -> Bool {
   every versions: Versions {
     if progress.is_disk_faithful(versions) {
-      every rule in list { holds(rule, tables, versions) }
+      every rule in list { is_right(rule, tables, versions) }
     }
   }
 }
@@ -44,7 +58,7 @@ pub fn print(folder: Path) -> Bool {
   tables = db.fingerprints()
   var drafts = List<Draft>()
   for name in tables.keys() {
-    invariant every done in drafts { all_hold(done.holding, tables) }
+    invariant every done in drafts { are_right(done.holding, tables) }
 
     draft = of_table(db, TableName(name), tables) else return false
     drafts.push(draft)
@@ -67,7 +81,7 @@ fn print_plain(rule: ListedRule) {
 
 // Returns none if the table's profile is unfinished.
 fn of_table(db: Database, name: TableName, tables: Fingerprints) -> Draft? {
-  claim if succeeds and result is some(draft) { all_hold(draft.holding, tables) }
+  claim if succeeds and result is some(draft) { are_right(draft.holding, tables) }
 
   table = db.open_unchanged(name, tables).read_table()
   :current(found) = db.load_findings(name, tables) else return none
@@ -81,11 +95,11 @@ fn of_table(db: Database, name: TableName, tables: Fingerprints) -> Draft? {
   }
 }
 
-spec fn holds_in(rule: ListedRule, name: Str, table: Table) -> Bool {
+spec fn is_right_in(rule: ListedRule, name: Str, table: Table) -> Bool {
   every tables: Fingerprints {
     every versions: Versions {
       if tables.get(name) is some(fingerprint) and versions.get(fingerprint) == table {
-        holds(rule, tables, versions)
+        is_right(rule, tables, versions)
       }
     }
   }
@@ -93,7 +107,7 @@ spec fn holds_in(rule: ListedRule, name: Str, table: Table) -> Bool {
 
 fn of_findings(name: Str, table: Table, findings: [Finding]) -> Draft {
   claim if every finding in findings { finding.is_exact(table) } {
-    every listed in result.holding { holds_in(listed, name, table) }
+    every listed in result.holding { is_right_in(listed, name, table) }
   }
 
   knowledge = Knowledge(findings)
@@ -119,14 +133,14 @@ fn of_findings(name: Str, table: Table, findings: [Finding]) -> Draft {
 
 fn optional_key_with_names(name: Str, table: Table, column: Int) -> ListedRule {
   claim if offenders.repeats_where_present(table, [column]).is_empty() {
-    holds_in(result, name, table)
+    is_right_in(result, name, table)
   }
 
   ListedRule { table: name, columns: [table.columns[column].name], kind: :unique_where_present }
 }
 
 fn with_names(name: Str, table: Table, rule: Rule) -> ListedRule {
-  claim if mending.fewest(table, rule.left, rule.right) == 0 { holds_in(result, name, table) }
+  claim if mending.fewest(table, rule.left, rule.right) == 0 { is_right_in(result, name, table) }
 
   ListedRule {
     table: name,
@@ -144,7 +158,7 @@ fn of_references(
 ) -> Draft {
   claim every versions: Versions {
     if succeeds and is_sound(found, name, table, tables, versions) {
-      every rule in result.holding { holds(rule, tables, versions) }
+      every rule in result.holding { is_right(rule, tables, versions) }
     }
   }
 
@@ -199,7 +213,7 @@ fn reference_with_names(
           and file.is_in(versions)
           and reference.is_exact(table, versions[file.fingerprint])
           and reference.offender_count == 0 {
-        holds(result, tables, versions)
+        is_right(result, tables, versions)
       }
     }
   }

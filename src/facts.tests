@@ -32,12 +32,14 @@ fn statements(line: Str) -> List<Text> {
 pub fn expected(tables: Map<Text, Table>, max_columns: Int, percent: Int) -> List<Text> {
   var facts = List<Text>()
   for name, table in tables {
+    optional = model.optional_keys(table)
     for (left, right, count) in model.findings(table, max_columns, percent) {
+      if right is none and count == 0 and optional.any(column => left.has(column)) { continue }
       rows = model.offending_rows(table, left, right)
       facts.append(with_rows("{name}: {rule_text(left, right)}", count, rows))
     }
 
-    for column in model.optional_keys(table) {
+    for column in optional {
       count = model.present_rows(table, [column]).size
       statement = "{name}: (c{column}) is unique where present, with a value in {count} rows"
       facts.append(with_rows(statement, 0, []))

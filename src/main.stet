@@ -31,8 +31,8 @@ claim before database.Database.save_findings(_, name, findings) {
   }
 }
 
-// The keys and dependencies that a report lists hold in the table that it has just read. Once the
-// search is finished, none is left out.
+// The keys and dependencies that a report lists hold in the table that it has just read, and no key
+// contains a smaller one, ordinary or optional. Once the search is finished, no other is left out.
 claim before report.print_section(section, lines) {
   last table_file.TableFile.read_table returned table
     and last database.Database.load_findings returned :current(found)
@@ -90,10 +90,11 @@ claim before checker.print_verdict(rule, verdict, _, _) {
   }
 }
 
-// By that same count, every rule that's drafted as a plain line holds.
+// By that same count, every rule that's drafted as a plain line holds. No key among them contains a
+// smaller one, ordinary or optional.
 claim before drafts.print_plain(rule) {
   last database.Database.fingerprints returned current and every versions: Versions {
-    if progress.is_disk_faithful(versions) { drafts.holds(rule, current, versions) }
+    if progress.is_disk_faithful(versions) { drafts.is_right(rule, current, versions) }
   }
 }
 

@@ -13,6 +13,12 @@ pub spec fn is_optional_key(column: Column) -> Bool {
     and rows.count(row => column.text_at(row) is none) >= 2
 }
 
+pub spec fn is_any_among(table: Table, columns: [Int]) -> Bool {
+  any at in columns {
+    table.columns.get(at) is some(column) and is_optional_key(column)
+  }
+}
+
 spec fn repeats_no_value(column: Column) -> Bool {
   every b in 0..column.codes.size {
     every a in 0..b {

@@ -2,6 +2,7 @@
 import ./database { Database, TableName }
 import ./display
 import ./mending
+import ./optional_keys
 import ./progress { Fingerprints, Progress, Settings }
 import ./report_references
 import ./report_rules
@@ -19,7 +20,7 @@ pub table Section | title: Str {
 }
 
 // Each line states a rule that holds for every two rows and has no spare column, or else, among
-// keys, an optional key.
+// keys, an optional key. No other key contains one of those.
 pub spec fn all_hold(lines: [Text], table: Table, are_keys: Bool) -> Bool {
   opaque
   every line in lines {
@@ -27,6 +28,7 @@ pub spec fn all_hold(lines: [Text], table: Table, are_keys: Bool) -> Bool {
       report_rules.states(line, table, rule)
         and (rule.right is none) == are_keys
         and rules.is_minimal_rule(table, rule)
+        and not (are_keys and optional_keys.is_any_among(table, rule.left))
     }
   }
 }
