@@ -1,11 +1,11 @@
 # Notes
 
 ## Open questions
-- Does an optional key count as a "smaller key" in rule 2? We take it that it doesn't, since it can't tell apart the rows that have no value. So if `(vat_no, name)` is a key, it's listed as well as the optional key `(vat_no)`.
+None.
 
 ## Rules that must always hold
 1. A rule is reported as holding only after every row has been checked.
-2. No reported key contains a smaller key.
+2. No reported or drafted key contains a smaller key, ordinary or optional, and a finished report leaves out no other key of up to `--max-columns`.
 3. Findings saved before a kill are discarded if their table has changed. For a reference, that's either table.
 4. No shortcut loses a rule: samples and earlier findings skip only what a check of every row wouldn't have reported.
 5. A profile that was killed and resumed gives the same report as one that ran straight through, and an unfinished report says that it's unfinished.

@@ -83,7 +83,7 @@ The folder is trusted, so forged findings would be believed. **If you get a data
 
 ## What it reports
 
-- A **key** tells all the rows apart, and a **dependency** is columns that determine another. Neither is listed if some of its columns would do. Nor is a dependency on a key.
+- A **key** tells all the rows apart, and a **dependency** is columns that determine another. Neither is listed if some of its columns would do. Nor is a key that contains an optional key, or a dependency on a key.
 - An **optional key** is a single column where at least two rows have a value, no two of those values are equal, and at least two rows have none. It's listed under "Keys", before any that are "perhaps by chance", as `(vat_no) is unique where present, with a value in 1,200 rows`. The tolerance plays no part. It's worked out from the table itself, so a database that an earlier version profiled needs no new profile.
 - A **reference** goes from a column to one that has all its values, and whose own values are all different, or are within the tolerance of that.
 - A **near miss** would hold without a few rows. The tolerance is a share of the rows that test the rule, rounded down: all rows for a key, those that repeat an earlier row's left side for a dependency, and those with a value for a reference. So raise it for tables of under 100 rows. A near miss isn't listed if some of its columns already make one.
@@ -109,12 +109,12 @@ The proofs cover what's found and counted. **Reading your CSV and your list, and
 
 **Proved, if the files can be trusted.** These take for granted that a fingerprint stands for just one table, and that saved findings were right when they were saved. By the first point, a profile saves no others, but a forged file with a valid checksum would be believed.
 - Whenever a profile saves, its findings are right for the tables that it read.
-- Each key or dependency that's listed holds in every row, and has no spare column. So no listed key contains a smaller key, though it may contain an optional one. Once the search is finished, none of up to `--max-columns` is left out.
+- Each key or dependency that's listed holds in every row, and has no spare column. No key that's listed or drafted contains a smaller key, ordinary or optional. Once the search is finished, the report leaves out no other key, and no dependency, of up to `--max-columns`.
 - A column is only listed as an optional key if it is one.
 - A reference is only listed under "Likely references" if every row that has a value has a match in the target.
 - A near miss's count is exact, and the report finds that many rows for it.
 - `check` counts exactly the rows that break each rule, as it read that rule. If it doesn't fail, it judges every rule that it read, and exits with 4 just if one is broken. None of this depends on findings.
-- No row breaks a rule that `rules` drafts as holding. This also takes for granted that a table's columns have different names, which an import checks.
+- No row breaks a rule that `rules` drafts as holding. The points about a draft also take for granted that a table's columns have different names, which an import checks.
 
 **Checked on every call.**
 - Before a profile records a key or dependency as holding, separate code, which is proved too, checks it again on every row. If the two ever disagreed, the program would stop.

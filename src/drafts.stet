@@ -87,7 +87,12 @@ fn of_table(db: Database, name: TableName, tables: Fingerprints) -> Draft? {
   :current(found) = db.load_findings(name, tables) else return none
   if report.remaining_work(table, found, tables) is not none { return none }
 
-  within = of_findings(name, table, found.findings_to_show())
+  findings = found.findings_to_show(table)
+  proof if found.search.is_right(table, found.settings.tolerance) {
+    shown_findings_are_fit(found, findings, table)
+  }
+
+  within = of_findings(name, table, findings)
   between = of_references(db, tables, name, table, found)
   Draft {
     holding: within.holding + between.holding,
@@ -105,8 +110,21 @@ spec fn is_right_in(rule: ListedRule, name: Str, table: Table) -> Bool {
   }
 }
 
+spec fn are_fit_to_draft(findings: [Finding], table: Table) -> Bool {
+  every finding in findings {
+    finding.is_exact(table) and if finding.is_key() { has_no_smaller_key(table, finding.rule.left) }
+  }
+}
+
+proof fn shown_findings_are_fit(found: Progress, findings: [Finding], table: Table) {
+  require found.search.is_right(table, found.settings.tolerance), found.shows(findings, table)
+  claim are_fit_to_draft(findings, table)
+
+  search.right_findings_hold(found.search, table, found.settings.tolerance)
+}
+
 fn of_findings(name: Str, table: Table, findings: [Finding]) -> Draft {
-  claim if every finding in findings { finding.is_exact(table) } {
+  claim if are_fit_to_draft(findings, table) {
     every listed in result.holding { is_right_in(listed, name, table) }
   }
 
@@ -140,7 +158,10 @@ fn optional_key_with_names(name: Str, table: Table, column: Int) -> ListedRule {
 }
 
 fn with_names(name: Str, table: Table, rule: Rule) -> ListedRule {
-  claim if mending.fewest(table, rule.left, rule.right) == 0 { is_right_in(result, name, table) }
+  claim if mending.fewest(table, rule.left, rule.right) == 0
+      and (rule.right is not none or has_no_smaller_key(table, rule.left)) {
+    is_right_in(result, name, table)
+  }
 
   ListedRule {
     table: name,

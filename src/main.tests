@@ -1200,13 +1200,16 @@ test "an optional key may be a near miss too, and an empty text is a value" with
 
 test "an optional key comes before the keys that are perhaps by chance" with scenarios {
   scenarios.run(main, autostart: false, () => {
-    _ = output_of("import db t", input: "vat_no,name\nV1,Ann\nV2,Ann\nV3,Ann\n,Ann\n,Bo\n")
+    _ = output_of(
+      "import db t",
+      input: "vat_no,desk,name\nV1,,Ann\nV2,b,Ann\nV3,c,Ann\n,d,Ann\n,d,Bo\n",
+    )
     _ = output_of("profile db --tolerance 20")
     optional = "    (vat_no) is unique where present, with a value in 3 rows\n"
-    longer = "    (vat_no, name) is a key, with a missing value in vat_no"
+    longer = "    (desk, name) is a key, with a missing value in desk"
     expect output_of("report db").contains("  Keys\n{optional}{longer}, perhaps by chance")
 
-    // It's the near miss that casts the doubt, and not the optional key.
+    // With no near miss to cast doubt on it, the longer key comes first.
     _ = output_of("profile db --tolerance 0")
     expect output_of("report db").contains("  Keys\n{longer}\n{optional}")
   })

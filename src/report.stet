@@ -33,14 +33,16 @@ pub spec fn all_hold(lines: [Text], table: Table, are_keys: Bool) -> Bool {
   }
 }
 
-// There's a line for each rule that holds, if a search with no shortcuts would record it.
+// There's a line for each rule that holds, if a search with no shortcuts would record it, unless
+// it's a key that contains an optional one.
 pub spec fn omit_none(lines: [Text], table: Table, settings: Settings, are_keys: Bool) -> Bool {
   opaque
   every rule: Rule {
     if search.is_wanted(table, settings.tolerance, rule.left, rule.right)
         and rules.holds(table, rule.left, rule.right)
         and rule.left.size <= settings.max_columns
-        and (rule.right is none) == are_keys {
+        and (rule.right is none) == are_keys
+        and not (are_keys and optional_keys.is_any_among(table, rule.left)) {
       any line in lines { report_rules.states(line, table, rule) }
     }
   }
@@ -115,13 +117,13 @@ fn print_findings(
   percent = progress.settings.tolerance.text().without_trailing_zeros()
   Console.print("  Combinations of up to {max_columns.with_noun("column")}, tolerance {percent}%")
 
-  findings = progress.findings_to_show()
+  findings = progress.findings_to_show(table)
   keys = report_rules.holding(table, findings, are_keys: true)
   dependencies = report_rules.holding(table, findings, are_keys: false)
   proof if progress.search.is_right(table, progress.settings.tolerance) {
     search.right_findings_hold(progress.search, table, progress.settings.tolerance)
-    lines_are_right(keys, table, progress, true)
-    lines_are_right(dependencies, table, progress, false)
+    lines_are_right(keys, table, progress, findings, true)
+    lines_are_right(dependencies, table, progress, findings, false)
   }
 
   print_section(:keys, keys)
@@ -142,12 +144,16 @@ fn print_section(section: Section, lines: [Text]) {
   for line in lines { Console.print("    {line}") }
 }
 
-proof fn lines_are_right(lines: [Text], table: Table, progress: Progress, are_keys: Bool) {
+proof fn lines_are_right(
+  lines: [Text],
+  table: Table,
+  progress: Progress,
+  findings: [search.Finding],
+  are_keys: Bool,
+) {
   spec settings = progress.settings
-  spec findings =
-    progress.search.findings.filter(finding => finding.rule.left.size <= settings.max_columns)
 
-  require progress.search.is_right(table, settings.tolerance)
+  require progress.search.is_right(table, settings.tolerance), progress.shows(findings, table)
   require report_rules.state_holding(lines, table, findings, are_keys)
 
   claim all_hold(lines, table, are_keys)
@@ -160,7 +166,8 @@ proof fn lines_are_right(lines: [Text], table: Table, progress: Progress, are_ke
     if progress.is_search_finished(table.columns.size)
         and search.is_wanted(table, settings.tolerance, rule.left, rule.right)
         and rules.holds(table, rule.left, rule.right)
-        and rule.left.size <= settings.max_columns {
+        and rule.left.size <= settings.max_columns
+        and not (rule.right is none and optional_keys.is_any_among(table, rule.left)) {
       any finding in findings { finding.rule == rule and finding.offender_count == 0 }
     }
   } by {

@@ -13,6 +13,8 @@ import ./mending { fewest, is_close }
 // A rule that holds, or a near miss, which would hold without its offending rows.
 pub data Finding { rule: Rule, offender_count: Size }
 
+pub fn Finding.is_key(self) -> Bool { @rule.right is none and @offender_count == 0 }
+
 // `next` is the first combination that hasn't been tried.
 pub data Search { next: List<Int> = [], findings: List<Finding> = [] }
 
