@@ -1286,3 +1286,26 @@ test "a key that contains an optional key is neither reported nor drafted" with 
     expect partial.exit_code == 3 and partial.stdout.contains("{keys}  Unfinished")
   })
 }
+
+test "a list with no rules is refused" with scenarios {
+  list = each("", "\u{feff}", " \r\n", "# people: (id) is a key\n\n")
+  with_people(() => expect run_command("check db", input: list) == failure("the list has no rules"))
+}
+
+test "a bare carriage return ends a list's line" with scenarios {
+  with_people(() => {
+    list = "# for the handover\rpeople: (id) is a key\rpeople: (name) is a key\r"
+    stdout = """
+      [holds] people: (id) is a key
+      [broken in 1 row] people: (name) is a key
+        row 3 repeats row 1: id=3, name=Ann
+      2 rules checked, 1 broken
+
+      """
+
+    expect run_command("check db", input: list) == CommandResult { exit_code: 4, stdout }
+
+    wrong = "# one\r\npeople: (id) is a key\n# three\r\rpeople: (ID) is a key\n"
+    expect run_command("check db", input: wrong) == failure("line 5: people has no column named ID")
+  })
+}
