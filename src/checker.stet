@@ -43,6 +43,9 @@ pub fn check(folder: Path, file: Path?, max_rows: Size) -> Size {
   claim if succeeds { last read_list returned list and have_verdicts(list.rules) }
   claim if succeeds { (result > 0) == is_any_broken() }
 
+  // It can't pass by judging nothing.
+  claim if succeeds { print_verdict returned _ }
+
   db = database.open_to_read(folder)
   list = read_list(file, db)
   var broken_count = 0

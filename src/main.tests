@@ -1309,3 +1309,49 @@ test "a bare carriage return ends a list's line" with scenarios {
     expect run_command("check db", input: wrong) == failure("line 5: people has no column named ID")
   })
 }
+
+table ListLine | text: Str {
+  blank        | ""
+  remark       | "# people: (id) is a key"
+  holding      | "people: (id) is a key"
+  broken       | "people: (name) is a key"
+  wrong        | "people: (ID) is a key"
+}
+
+table LineEnd | text: Str {
+  lf          | "\n"
+  cr          | "\r"
+  cr_lf       | "\r\n"
+}
+
+test "however its lines end, a list passes just if it has rules and they all hold" with scenarios {
+  set_time_limit(120s)
+  (first_end, second_end) = (each(LineEnd.all), each(LineEnd.all))
+  with_people(() => {
+    for first in ListLine.all {
+      for second in ListLine.all {
+        for third in ListLine.all {
+          list = "{first.text}{first_end.text}{second.text}{second_end.text}{third.text}"
+          is_one_end = first_end == :cr and second == :blank and second_end == :lf
+          lines: List<ListLine> = if is_one_end { [first, third] } else { [first, second, third] }
+          expect_check_of(lines, run_command("check db", input: list))
+        }
+      }
+    }
+  })
+}
+
+fn expect_check_of(lines: [ListLine], result: CommandResult) {
+  rule_count = lines.count(line => line is :holding | :broken)
+  broken_count = lines.count(line => line is :broken)
+  if lines.find(:wrong) is some(at) {
+    expect result == failure("line {at + 1}: people has no column named ID")
+  } else if rule_count == 0 {
+    expect result == failure("the list has no rules")
+  } else {
+    expect result.stdout.ends_with(
+      "\n{rule_count.with_noun("rule")} checked, {broken_count} broken\n"
+    )
+    expect result.exit_code == if broken_count == 0 { 0 } else { 4 }
+  }
+}
