@@ -16,6 +16,7 @@ None.
 10. `check` calls a rule broken exactly when today's rows break it, and counts exactly its offending rows.
 11. Every plain line that `rules` prints is read by `check` as that same rule, and holds, whatever the names.
 12. A column is only listed as an optional key if today's rows make it one, and a finished report misses none. That takes at least two rows with a value, no two of those values equal, and at least two rows with none.
+13. `check` exits with 0 only if it judged at least one rule, and every rule in the list holds.
 
 ## Other rules
 - Values are compared as exact text, so `1`, `01` and `1.0` differ.
@@ -39,6 +40,6 @@ None.
 - A drop also removes the hidden files that killed imports and profiles have left.
 - An import or a drop waits for a running `profile`, `report`, `rules` or `check`, even one that's still reading its list, and profiles take turns. If another program replaces a table that one of those has yet to read, that command fails.
 - In a list of rules, a name needs quotes unless it has only ASCII letters, digits and `_-.@`. A bare `NULL` is read as a name. In quotes, a backslash can only begin `\"`, `\\`, `\n` or `\u{HEX}`.
-- In a list, a tab counts as a space, and a byte-order mark is skipped. A `#` line may be indented and needn't be UTF-8, but a `#` after a rule is refused. A list with no rules passes.
+- In a list, a tab counts as a space, and a byte-order mark is skipped. A `#` line may be indented and needn't be UTF-8, but a `#` after a rule is refused.
 - In a table of fewer than two rows, `check` finds that a key of one column holds, and that a key of several has a spare column.
 - `check` reads only the tables that its list names. If it finds one damaged after it has printed some verdicts, it exits with 1 and prints no last line.

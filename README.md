@@ -52,7 +52,7 @@ Each line has one of these forms:
     orders: currency never varies
     returns: (order, line) refers to lines(order, line)
 
-- Brackets hold one or more columns, and a single referring column needs none. Names are quoted as in the report, such as `"unit price"`. Blank lines and lines that begin with `#` are skipped.
+- Brackets hold one or more columns, and a single referring column needs none. Names are quoted as in the report, such as `"unit price"`. Blank lines and lines that begin with `#` are skipped. A line ends with LF, CR LF or a bare CR.
 - **Unique where present** is a key among just the rows that have a value in all its columns.
 - A **reference** pairs its columns in order, and leaves out rows where any of them is missing. Every other row must match one row of the target in all of them. The target needn't be unique, and may be the same table.
 
@@ -64,7 +64,7 @@ Each line has one of these forms:
       row 7 has no match for customer_id=9: order=104, line=1, customer_id=9
     3 rules checked, 1 broken
 
-A spare column is the last one that a key of several could do without, and doesn't count as broken. A list is refused whole, at its first wrong line, if that has none of these forms, names an unknown table or column, repeats a column in brackets, has a column determine itself, or pairs unequal numbers of columns.
+A spare column is the last one that a key of several could do without, and doesn't count as broken. A list is refused whole, at its first wrong line, if that has none of these forms, names an unknown table or column, repeats a column in brackets, has a column determine itself, or pairs unequal numbers of columns. A list with no rules is refused too, even an empty draft, so `keyscan rules DB | keyscan check DB` fails if the profile is unfinished.
 
 A check holds one table in memory, and the columns that a rule refers to, so it's quickest if each table's rules are together. On ten million rows of 6 columns, a rule took 1 to 5 s, in up to 2.2 GB.
 
@@ -113,7 +113,7 @@ The proofs cover what's found and counted. **Reading your CSV and your list, and
 - A column is only listed as an optional key if it is one.
 - A reference is only listed under "Likely references" if every row that has a value has a match in the target.
 - A near miss's count is exact, and the report finds that many rows for it.
-- `check` counts exactly the rows that break each rule, as it read that rule. If it doesn't fail, it judges every rule that it read, and exits with 4 just if one is broken. None of this depends on findings.
+- `check` counts exactly the rows that break each rule, as it read that rule. If it doesn't fail, it judges at least one rule and every rule that it read, and exits with 4 just if one is broken. None of this depends on findings.
 - No row breaks a rule that `rules` drafts as holding. The points about a draft also take for granted that a table's columns have different names, which an import checks.
 
 **Checked on every call.**

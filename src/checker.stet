@@ -11,6 +11,7 @@ import ./tables { Column, Table }
 import ./verdicts { Verdict }
 
 pub data InvalidList { line: Int, reason: Text }
+pub data NoRules {}
 pub data OutputLost {}
 
 // `tables` has just the tables that the rules name.
@@ -76,7 +77,7 @@ pub fn check(folder: Path, file: Path?, max_rows: Size) -> Size {
 
 fn read_list(file: Path?, db: Database) -> Checklist {
   var catalog = Catalog { names: db.table_names() }, rules = List<ListedRule>(), line_number = 0
-  io.reader_or_stdin(file).each_line(line => {
+  each_line(file, line => {
     line_number += 1
     rule = rule_list.read_line(line) else return
     catalog.look_up(db, rule.table, rule.columns)
@@ -91,7 +92,15 @@ fn read_list(file: Path?, db: Database) -> Checklist {
     fail InvalidList { line: line_number, reason: refused.reason }
   }
 
+  if rules.is_empty() { fail NoRules {} }
   Checklist { rules, tables: catalog.fingerprints }
+}
+
+// A line ends with LF, CR LF or a bare CR.
+fn each_line<E>(file: Path?, handle: fn([u8]) fails E) {
+  io.reader_or_stdin(file).each_line(lines => {
+    for line in lines.split('\r') { handle(line) }
+  })
 }
 
 // Fails unless there's such a table, with all those columns.

@@ -249,6 +249,7 @@ fn main() -> u8 {
       io.Error(failure) => failure.unquoted()
       dumps.InvalidDump(invalid) => "line {invalid.line}: {invalid.problem}"
       checker.InvalidList(invalid) => "line {invalid.line}: {invalid.reason}"
+      checker.NoRules(_) => "the list has no rules"
       checker.OutputLost(_) => {
         return io.report(lost_output_exit_code, "keyscan: standard output couldn't be written")
       }

@@ -911,8 +911,6 @@ test "a check prints an untidy list's rules in their usual form" with scenarios 
       4 rules checked, 0 broken
 
       """
-
-    expect output_of("check db", input: "# nothing yet\n") == "0 rules checked, 0 broken\n"
   })
 }
 
@@ -1092,6 +1090,11 @@ fn copied_from(printed: Str) -> Text {
 
 fn expect_draft_holds(draft: Str) {
   plain = draft.lines().filter(line => not line.starts_with("# "))
+  if plain.is_empty() {
+    expect run_command("check db", input: draft) == failure("the list has no rules")
+    return
+  }
+
   expect output_of("check db", input: draft)
     == plain.map(line => "[holds] {line}\n").join("")
       + "{plain.size.with_noun("rule")} checked, 0 broken\n"

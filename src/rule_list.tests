@@ -74,7 +74,8 @@ fn expect_every_form_reads_back(table: Str, first: Str, more: [Text]) {
   ]
 
   for rule in rules {
-    expect rule.line().lines().size == 1 and read_line(rule.line()) == rule
+    expect rule.line().lines().size == 1 and not rule.line().has('\r')
+    expect read_line(rule.line()) == rule
   }
 }
 
