@@ -59,32 +59,67 @@ pub spec fn is_minimal_rule(table: Table, rule: Rule) -> Bool {
   }
 }
 
-pub fn confirm(table: Table, rule: Rule) -> Bool {
-  claim result == is_minimal_rule(table, rule)
+// Takes all the rules with one left side together, since they can share each pass over the table.
+// One repeated row makes what was a key determine every other column.
+pub fn confirm(table: Table, left: [Int], rights: [Int?]) -> Bool {
+  claim result == every right in rights { is_minimal_rule(table, Rule { left, right }) }
 
-  if not check_every_row(table, rule.left, rule.right) { return false }
-  for dropped in rule.left {
-    rest = rule.left.filter(column => column != dropped)
-    if check_every_row(table, rest, rule.right) { return false }
+  prove every right in rights {
+    is_minimal_rule(table, Rule { left, right })
+      == (holds(table, left, right) and every column in left { needs(table, left, right, column) })
+  } by {
+    dropping_one_is_enough(table, Rule { left, right })
+  }
+
+  if rights.is_empty() { return true }
+
+  holding = check_every_row(table, left, rights)
+  if not rights.all(right => holding.has(right)) { return false }
+  for at, dropped in left {
+    invariant every right in rights {
+      every done in left[..at] { needs(table, left, right, done) }
+    }
+
+    rest = left.filter(column => column != dropped)
+    if not check_every_row(table, rest, rights).is_empty() { return false }
   }
 
   true
 }
 
-// Works in rounds, each of which settles most of the rows that are left.
-pub fn check_every_row(table: Table, left: [Int], right: Int?) -> Bool {
-  claim result == holds(table, left, right)
+spec fn needs(table: Table, left: [Int], right: Int?, needed: Int) -> Bool {
+  not holds(table, left.filter(column => column != needed), right)
+}
 
-  hashes = hash_rows(table, left)
-  var rows = List.filled_by(table.row_count, row => u32(row))
-  while not rows.is_empty() {
-    // Any row that breaks the rule is still in the list, so the rule holds once that's empty.
-    invariant has_every_clash(table, left, right, rows)
+proof fn dropping_one_is_enough(table: Table, rule: Rule) {
+  claim is_minimal_rule(table, rule)
+    == (holds(table, rule.left, rule.right)
+      and every column in rule.left { needs(table, rule.left, rule.right, column) })
+}
 
-    rows = settle(table, left, right, hashes, rows) else return false
+// Returns the right sides for which the rule holds. Works in rounds, each of which settles most of
+// the rows that are left.
+pub fn check_every_row(table: Table, left: [Int], rights: [Int?]) -> List<Int?> {
+  claim every right: Int? {
+    result.has(right) == (rights.has(right) and holds(table, left, right))
   }
 
-  true
+  hashes = hash_rows(table, left)
+  var unbroken = copy rights, rows = List.filled_by(table.row_count, row => u32(row))
+  while not rows.is_empty() {
+    // Any row that breaks a rule is still in the list, so the rules hold once that's empty.
+    invariant every right in unbroken { has_every_clash(table, left, right, rows) }
+    invariant lacks_only_broken(unbroken, rights, table, left)
+
+    rows = settle(table, left, edit unbroken, hashes, rows)
+  }
+
+  unbroken
+}
+
+spec fn lacks_only_broken(kept: [Int?], rights: [Int?], table: Table, left: [Int]) -> Bool {
+  (every right in kept { rights.has(right) })
+    and every right in rights { kept.has(right) or not holds(table, left, right) }
 }
 
 spec fn has_every_clash(table: Table, left: [Int], right: Int?, rows: [u32]) -> Bool {
@@ -97,14 +132,18 @@ spec fn has_every_clash(table: Table, left: [Int], right: Int?, rows: [u32]) -> 
 
 // Rows that agree land in the same slot of a hash table, and each slot has one of its rows as its
 // owner. The rows that agree with their owner only have to be compared with it. Returns the others,
-// which share a slot by chance, or none if two rows break the rule.
-fn settle(table: Table, left: [Int], right: Int?, hashes: [u64], rows: [u32]) -> List<u32>? {
-  proved require are_hashes_of(table, left, hashes), has_every_clash(table, left, right, rows)
-  claim if result is some(rest) {
-    has_every_clash(table, left, right, rest)
-  } else {
-    not holds(table, left, right)
-  }
+// which share a slot by chance, and removes from `rights` those that two rows break.
+fn settle(
+  table: Table,
+  left: [Int],
+  edit rights: List<Int?>,
+  hashes: [u64],
+  rows: [u32],
+) -> List<u32> {
+  proved require are_hashes_of(table, left, hashes)
+  proved require every right in rights { has_every_clash(table, left, right, rows) }
+  claim every right in rights { has_every_clash(table, left, right, result) }
+  claim lacks_only_broken(rights, old rights, table, left)
 
   var owners = List.filled(2 * rows.size, u32(0))
   for row in rows {
@@ -115,9 +154,14 @@ fn settle(table: Table, left: [Int], right: Int?, hashes: [u64], rows: [u32]) ->
 
   var unsettled = List<u32>()
   for at, row in rows {
+    invariant lacks_only_broken(rights, old rights, table, left)
     invariant every done in rows[..at] {
-      is_settled(table, left, right, done, owners[slot(hashes[done], owners.size)])
-        or unsettled.has(done)
+      its_owner = owners[slot(hashes[done], owners.size)]
+      if agree(table, left, done, its_owner) {
+        is_settled(table, left, rights, done, its_owner)
+      } else {
+        unsettled.has(done)
+      }
     }
 
     owner = owners[slot(hashes[row], owners.size)]
@@ -127,15 +171,35 @@ fn settle(table: Table, left: [Int], right: Int?, hashes: [u64], rows: [u32]) ->
       continue
     }
 
-    if right is some(column) and rows_agree(table, [column], row, owner) { continue }
-    return none
+    rights.retain(right => {
+      right is some(column)
+        and table.columns[column].codes[row] == table.columns[column].codes[owner]
+    })
+
+    if rights.is_empty() { return [] }
+  }
+
+  // Two rows that clash have the same owner, and can't both be settled with it.
+  prove every right in rights {
+    every a in 0..table.row_count {
+      every b in 0..table.row_count {
+        if clash(table, left, right, a, b) { unsettled.has(u32(a)) }
+      }
+    }
+  } by {
+    prove clash(table, left, right, b, a) and has_every_clash(table, left, right, rows)
+    prove rows.has(u32(a)) and rows.has(u32(b)) and hashes[a] == hashes[b]
+    owner = owners[slot(hashes[a], owners.size)]
+    prove is_settled(table, left, rights, a, owner) or unsettled.has(u32(a))
+    prove if agree(table, left, b, owner) { is_settled(table, left, rights, b, owner) }
   }
 
   unsettled
 }
 
-spec fn is_settled(table: Table, left: [Int], right: Int?, row: Int, owner: Int) -> Bool {
-  agree(table, left, row, owner) and not clash(table, left, right, row, owner)
+spec fn is_settled(table: Table, left: [Int], rights: [Int?], row: Int, owner: Int) -> Bool {
+  agree(table, left, row, owner)
+    and every right in rights { not clash(table, left, right, row, owner) }
 }
 
 // The count is mixed in so that rows which share a slot are likely to part in the next round.

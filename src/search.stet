@@ -244,12 +244,13 @@ fn Search.record(edit self, table: Table, survivors: [Survivor], edit knowledge:
   claim adds_survivors(old @findings, @findings, @next, survivors)
   claim if is_sound(table, old @findings) { is_sound(table, @findings) }
 
+  holding = survivors.filter(each => each.offender_count == 0).map(each => each.right)
+  if not rules.confirm(table, @next, holding) {
+    panic("the search proposed a rule that doesn't hold, or that has a spare column")
+  }
+
   for survivor in survivors {
     rule = Rule { left: @next, right: survivor.right }
-    if survivor.offender_count == 0 and not rules.confirm(table, rule) {
-      panic("the search proposed a rule that doesn't hold, or that has a spare column")
-    }
-
     finding = Finding { rule, offender_count: survivor.offender_count }
     knowledge.add(finding)
     @findings.push(finding)

@@ -104,7 +104,7 @@ fn last_spare(table: Table, key: [Int]) -> Int? {
 
   if key.size < 2 { return none }
   for at in reverse 0..key.size {
-    if rules.check_every_row(table, key[..at] + key[at + 1..], none) { return at }
+    if rules.check_every_row(table, key[..at] + key[at + 1..], [none]).has(none) { return at }
   }
 
   none
