@@ -23,7 +23,7 @@ try_table() {
   for edit in '$p' '2p' '/^[0-9]*[05]000,/p' '25000{p;s/^/new/;}'; do
     sed "$edit" clean.csv | "$PROGRAM" import db t
     timed profile db
-    expect_about "$clean" "a profile of $1 columns after sed '$edit'"
+    expect_about "$ms" "$clean" "a profile of $1 columns after sed '$edit'"
   done
 }
 

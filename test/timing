@@ -7,7 +7,7 @@ timed() {
   ms=$(awk -F '[ms ]+' 'NR == 2 { print int(1000 * (60 * ($1 + $3) + $2 + $4)) }' times)
 }
 
-# Fails, and names the case $2, if the last run took much longer than $1 milliseconds.
+# Fails, and names the case $3, if $1 milliseconds is much longer than $2.
 expect_about() {
-  test "$ms" -le $((3 * $1 + 500)) || { echo "$2 took $ms ms, against $1 ms"; exit 1; }
+  test "$1" -le $((3 * $2 + 500)) || { echo "$3 took $1 ms, against $2 ms"; exit 1; }
 }
