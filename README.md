@@ -92,6 +92,8 @@ These are facts about today's rows. Whether the old application meant them is fo
 
 A profile holds one table in memory, and the unique columns of the others. A million rows of 20 mostly random columns took 5 s to import, and 50 s and 450 MB to profile. Ten million rows of 4 columns took 12 s and 6 s, in 1.5 GB.
 
+`report` and `rules` hold one table in memory, and the different values of any columns that more than three near misses refer to.
+
 ## How sure it is
 
 The proofs cover what's found and counted. **Reading your CSV and your list, and wording and printing the answers, are only tested.** So where a point below says that something is listed or drafted, it's proved that the right thing was chosen, but not that its line reaches you with the right names and numbers. The claims about a whole run are at the top of src/main.stet.

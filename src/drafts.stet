@@ -13,6 +13,7 @@ import ./report_rules
 import ./rule_list { ListedRule }
 import ./rules { Rule }
 import ./search { Finding, Knowledge }
+import ./strays { Finder }
 import ./table_file { TableFile, Versions }
 import ./tables { Table }
 import ./verdicts
@@ -56,11 +57,14 @@ spec fn are_right(list: [ListedRule], tables: Fingerprints) -> Bool {
 pub fn print(folder: Path) -> Bool {
   db = database.open_to_read(folder)
   tables = db.fingerprints()
-  var drafts = List<Draft>()
+  var drafts = List<Draft>(), finder = Finder()
   for name in tables.keys() {
     invariant every done in drafts { are_right(done.holding, tables) }
+    invariant every versions: Versions {
+      if table_file.reads_agree(versions) { finder.is_right(versions) }
+    }
 
-    draft = of_table(db, TableName(name), tables) else return false
+    draft = of_table(db, TableName(name), tables, edit finder) else return false
     drafts.push(draft)
   }
 
@@ -80,8 +84,13 @@ fn print_plain(rule: ListedRule) {
 }
 
 // Returns none if the table's profile is unfinished.
-fn of_table(db: Database, name: TableName, tables: Fingerprints) -> Draft? {
+fn of_table(db: Database, name: TableName, tables: Fingerprints, edit finder: Finder) -> Draft? {
   claim if succeeds and result is some(draft) { are_right(draft.holding, tables) }
+  claim every versions: Versions {
+    if succeeds and table_file.reads_agree(versions) and (old finder).is_right(versions) {
+      finder.is_right(versions)
+    }
+  }
 
   table = db.open_unchanged(name, tables).read_table()
   :current(found) = db.load_findings(name, tables) else return none
@@ -93,7 +102,7 @@ fn of_table(db: Database, name: TableName, tables: Fingerprints) -> Draft? {
   }
 
   within = of_findings(name, table, findings)
-  between = of_references(db, tables, name, table, found)
+  between = of_references(db, tables, name, table, found, edit finder)
   Draft {
     holding: within.holding + between.holding,
     near_misses: between.near_misses + within.near_misses,
@@ -176,6 +185,7 @@ fn of_references(
   name: Str,
   table: Table,
   found: Progress,
+  edit finder: Finder,
 ) -> Draft {
   claim every versions: Versions {
     if succeeds and is_sound(found, name, table, tables, versions) {
@@ -185,13 +195,17 @@ fn of_references(
 
   var draft = Draft {}
   for target in found.links.keys().sorted() {
+    invariant finder.stays_right(old finder, table, found.fingerprint)
+
     links = found.links[target].references
     if links.is_empty() { continue }
     file = db.open_unchanged(TableName(target), tables)
     for reference in links {
+      invariant finder.stays_right(old finder, table, found.fingerprint)
+
       is_near_miss = reference.offender_count > 0
       rows = if is_near_miss {
-        report_references.offending_rows(table, file, reference)
+        finder.offending_rows(table, found.fingerprint, file, reference)
       } else {
         []
       }

@@ -14,6 +14,7 @@ import ./progress { MaxColumns, Settings }
 import ./report
 import ./report_references
 import ./report_rules
+import ./strays
 import ./table_file { Versions }
 import ./tables { Table }
 import ./tolerance { Tolerance }
@@ -77,8 +78,23 @@ claim before report.print_section(section, lines) {
   }
 }
 
-claim before report_references.Lines.add_near_miss(_, table, _, file, reference, _) {
-  reference.offender_count > 0 and report_references.is_exact_now(reference, table, file)
+claim before report_references.Lines.add_near_miss(_, table, _, file, reference, rows, _) {
+  reference.offender_count > 0
+    and report_references.is_exact_now(reference, table, file)
+    and every versions: Versions {
+      if table_file.reads_agree(versions) {
+        strays.are_the_offenders(rows, table, file, reference, versions)
+      }
+    }
+}
+
+// What a report or a draft remembers of the tables is true whenever it's used.
+claim before strays.Finder.offending_rows(finder, table, fingerprint, _, _) {
+  every versions: Versions {
+    if table_file.reads_agree(versions) {
+      finder.is_right(versions) and versions.get(fingerprint) == table
+    }
+  }
 }
 
 // A check counts exactly the rows that break each rule, in the tables that the rule names.

@@ -1358,3 +1358,21 @@ fn expect_check_of(lines: [ListLine], result: CommandResult) {
     expect result.exit_code == if broken_count == 0 { 0 } else { 4 }
   }
 }
+
+test "the report and the draft are right if many tables nearly fit each other" (seed: u32)
+    with scenarios {
+  set_time_limit(120s)
+  scenarios.run(main, autostart: false, () => {
+    var stored = Map<Text, Table>(), rng = random.new(seed)
+    for name in ["a", "b", "c", "d", "e"] {
+      ids = List.filled_by(30, id => id).filter(_ => not rng.chance(0.1))
+      rows = ids.map(id => "{if id == 0 { "x" } else { "" }}{id} {rng.below(30)}")
+      stored[name] = samples.table_of(["c0 c1"[..]] + rows.map(row => row[..]))
+      import_as_dump(name, stored[name])
+    }
+
+    _ = output_of("profile db --tolerance 20")
+    expect facts.in_report(output_of("report db --all-rows")) == facts.expected(stored, 3, 20)
+    expect output_of("rules db") == copied_from(output_of("report db --rows 0"))
+  })
+}

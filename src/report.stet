@@ -8,7 +8,8 @@ import ./report_references
 import ./report_rules
 import ./rules { Rule }
 import ./search
-import ./table_file
+import ./strays { Finder }
+import ./table_file { Versions }
 import ./tables { Table }
 
 pub table Section | title: Str {
@@ -53,7 +54,7 @@ pub spec fn omit_none(lines: [Text], table: Table, settings: Settings, are_keys:
 pub fn print(folder: Path, max_rows: Size) -> Bool {
   claim if succeeds and result {
     last Database.fingerprints returned listed and every name, _ in listed {
-      any print_table(_, printed, given, _) returned true { printed == name and given == listed }
+      any print_table(_, printed, given, _, _) returned true { printed == name and given == listed }
     }
   }
 
@@ -63,21 +64,37 @@ pub fn print(folder: Path, max_rows: Size) -> Bool {
 
   db = database.open_to_read(folder)
   tables = db.fingerprints()
-  var is_finished = true
+  var is_finished = true, finder = Finder()
   for index, name in tables.keys() {
+    invariant every versions: Versions {
+      if table_file.reads_agree(versions) { finder.is_right(versions) }
+    }
+
     if index > 0 { Console.print("") }
-    if not print_table(db, TableName(name), tables, max_rows) { is_finished = false }
+    if not print_table(db, TableName(name), tables, max_rows, edit finder) { is_finished = false }
   }
 
   is_finished
 }
 
 // Returns whether the table's profile is finished.
-fn print_table(db: Database, name: TableName, tables: Fingerprints, max_rows: Size) -> Bool {
+fn print_table(
+  db: Database,
+  name: TableName,
+  tables: Fingerprints,
+  max_rows: Size,
+  edit finder: Finder,
+) -> Bool {
   claim if succeeds {
     last table_file.TableFile.read_table returned stored
       and last Database.load_findings(_, name, tables) returned saved
       and result == (saved is :current(found) and found.is_finished(stored, tables))
+  }
+
+  claim every versions: Versions {
+    if succeeds and table_file.reads_agree(versions) and (old finder).is_right(versions) {
+      finder.is_right(versions)
+    }
   }
 
   table = db.open_unchanged(name, tables).read_table()
@@ -89,7 +106,7 @@ fn print_table(db: Database, name: TableName, tables: Fingerprints, max_rows: Si
     :outdated => "the table has changed since it was profiled"
     :damaged => "the saved findings are damaged"
     :current(progress) => {
-      print_findings(db, tables, table, progress, max_rows)
+      print_findings(db, tables, table, progress, max_rows, edit finder)
       remaining_work(table, progress, tables) else return true
     }
   }
@@ -112,6 +129,7 @@ fn print_findings(
   table: Table,
   progress: Progress,
   max_rows: Size,
+  edit finder: Finder,
 ) {
   max_columns = progress.settings.max_columns
   percent = progress.settings.tolerance.text().without_trailing_zeros()
@@ -129,7 +147,7 @@ fn print_findings(
   print_section(:keys, keys)
   print_section(:dependencies, dependencies)
 
-  references = report_references.lines(db, tables, table, progress, max_rows)
+  references = report_references.lines(db, tables, table, progress, max_rows, edit finder)
   print_section(:references, references.likely)
   print_section(
     :near_misses,

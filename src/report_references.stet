@@ -2,10 +2,10 @@
 import ./database { Database, TableName }
 import ./display
 import ./likelihood { TargetFacts }
-import ./offenders
 import ./progress { Fingerprints, Progress, is_disk_faithful }
 import ./references { Reference }
-import ./table_file { TableFile, Versions, reads_agree }
+import ./strays { Finder }
+import ./table_file { TableFile, Versions }
 import ./tables { Table }
 
 // The references that may be chance are kept apart, or they would bury the likely ones.
@@ -35,17 +35,23 @@ pub fn lines(
   table: Table,
   progress: Progress,
   max_rows: Size,
+  edit finder: Finder,
 ) -> Lines {
   var lines = Lines { chance_targets: table.columns.map(_ => List<Text>()) }
   for name in progress.links.keys().sorted() {
+    invariant finder.stays_right(old finder, table, progress.fingerprint)
+
     found = progress.links[name].references
     if found.is_empty() { continue }
     file = db.open_unchanged(TableName(name), tables)
     for reference in found {
+      invariant finder.stays_right(old finder, table, progress.fingerprint)
+
       if reference.offender_count == 0 {
         lines.add_holding(table, name, file, reference)
       } else {
-        lines.add_near_miss(table, name, file, reference, max_rows)
+        rows = finder.offending_rows(table, progress.fingerprint, file, reference)
+        lines.add_near_miss(table, name, file, reference, rows, max_rows)
       }
     }
   }
@@ -67,9 +73,9 @@ fn Lines.add_near_miss(
   name: Str,
   file: TableFile,
   reference: Reference,
+  rows: [Int],
   max_rows: Size,
 ) {
-  rows = offending_rows(table, file, reference)
   likely = is_likely(table, name, file, reference, rows)
   said = statement(table, if likely { "refers to" } else { "fits" }, name, file, reference)
   edit section = if likely { @nearly_likely } else { @nearly_possible }
@@ -121,23 +127,4 @@ fn target_text(table_name: Str, file: TableFile, column: Int) -> Text {
   name = "{display.text(table_name)}({display.text(file.summary(column).name)})"
   repeats = references.repeat_count(file, column)
   if repeats == 0 { name } else { "{name} with its {repeats.with_noun("repeat")}" }
-}
-
-pub fn offending_rows(table: Table, file: TableFile, reference: Reference) -> List<Int> {
-  // The rows that are found now are the ones that the profile counted.
-  claim every offenders.of_reference returned rows {
-    every versions: Versions {
-      if reads_agree(versions)
-          and versions.get(file.fingerprint) is some(to)
-          and reference.is_exact(table, to) {
-        rows.size == reference.offender_count
-          and rows == references.stray_rows(
-            table.columns[reference.column],
-            to.columns[reference.target_column],
-          )
-      }
-    }
-  }
-
-  offenders.of_reference(table.columns[reference.column], file.read_column(reference.target_column))
 }

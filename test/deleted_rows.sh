@@ -4,7 +4,7 @@ set -eu
 . "$(dirname "$0")/timing"
 
 # Table number t has the ids for which $1 is true.
-time_commands() {
+make_tables() {
   for t in $(seq 80); do
     awk -v t="$t" 'BEGIN {
       print "id,a,b"
@@ -13,18 +13,24 @@ time_commands() {
   done
 
   "$PROGRAM" profile db > /dev/null
-  timed rules db
-  rules=$ms
-  timed report db
-  report=$ms
 }
 
-time_commands 1
-whole_rules=$rules whole_report=$report
+# The runs are short, so one that's slow may have been disturbed, and is timed once more.
+try_command() {
+  timed "$1" db
+  is_about "$ms" "$2" || timed "$1" db
+  expect_about "$ms" "$2" "$1, where $kept,"
+}
+
+make_tables 1
+timed rules db
+rules=$ms
+timed report db
+report=$ms
 
 # The gaps are scattered, or in one run, or there's just one, near the end.
 for kept in 'id % 500 != t' 'int(id / 100) != t' 'id != 30000 - t'; do
-  time_commands "$kept"
-  expect_about "$rules" "$whole_rules" "rules, where $kept,"
-  expect_about "$report" "$whole_report" "report, where $kept,"
+  make_tables "$kept"
+  try_command rules "$rules"
+  try_command report "$report"
 done

@@ -7,7 +7,9 @@ timed() {
   ms=$(awk -F '[ms ]+' 'NR == 2 { print int(1000 * (60 * ($1 + $3) + $2 + $4)) }' times)
 }
 
+is_about() { test "$1" -le $((3 * $2 + 500)); }
+
 # Fails, and names the case $3, if $1 milliseconds is much longer than $2.
 expect_about() {
-  test "$1" -le $((3 * $2 + 500)) || { echo "$3 took $1 ms, against $2 ms"; exit 1; }
+  is_about "$1" "$2" || { echo "$3 took $1 ms, against $2 ms"; exit 1; }
 }

@@ -1,0 +1,34 @@
+import system { FakeDisk }
+import ./model
+import ./samples { RowCount, random_table }
+
+with Fs, Disk, FileInfo, FileControl = FakeDisk.new()
+
+test "the rows are those that looking up each cell finds, however often a target comes up" (
+  seed: u32,
+  row_count: RowCount,
+) {
+  set_time_limit(120s)
+
+  // The first and the last are the same, so they have the same fingerprint.
+  stored =
+    [0, 1, 0].map(offset => random_table(Int(seed) + offset, RowCount(row_count / (offset + 1))))
+  for at, table in stored { table_file.save("./t{at}", table) }
+  files = List.filled_by(stored.size, at => table_file.open("./t{at}"))
+
+  var finder = Finder()
+  for at, from in stored {
+    for other, to in stored {
+      for column in 0..from.columns.size {
+        for target_column in 0..to.columns.size {
+          expected = model.stray_rows(from, column, to, target_column)
+          reference = Reference { column, target_column, offender_count: expected.size }
+          expect finder.offending_rows(from, files[at].fingerprint, files[other], reference)
+            == expected
+        }
+      }
+    }
+
+    expect finder.sources.size == from.columns.size
+  }
+}
