@@ -1376,3 +1376,49 @@ test "the report and the draft are right if many tables nearly fit each other" (
     expect output_of("rules db") == copied_from(output_of("report db --rows 0"))
   })
 }
+
+test "a column of flattened JSON refers to the table that it's named after" with scenarios {
+  scenarios.run(main, autostart: false, () => {
+    dump = "id,vat_no,name,desk\n1,V1,ann,a\n2,V2,ann,b\n3,,ann,\n4,,bob,a\n"
+    _ = output_of("import db customers", input: dump)
+    _ = output_of(
+      "import db orders",
+      input: "customer.id,billing/customer/id,shop.id\n1,3,2\n2,4,3\n",
+    )
+    expect output_of("profile db")
+      == work("customers", 30, "2 tables") + work("orders", 13, "2 tables")
+    expect output_of("report db") == """
+      Table customers: 4 rows
+        Combinations of up to 3 columns, tolerance 1%
+        Keys
+          (id) is a key
+          (name, desk) is a key, with a missing value in desk
+          (vat_no) is unique where present, with a value in 2 rows
+
+      Table orders: 2 rows
+        Combinations of up to 3 columns, tolerance 1%
+        Keys
+          (customer.id) is a key
+          ("billing/customer/id") is a key
+          (shop.id) is a key
+        Likely references
+          customer.id refers to customers(id)
+          "billing/customer/id" refers to customers(id)
+        Values that fit another column, perhaps by chance
+          shop.id fits customers(id)
+
+      """
+
+    expect output_of("rules db") == """
+      customers: (id) is a key
+      customers: (name, desk) is a key
+      customers: (vat_no) is unique where present
+      orders: (customer.id) is a key
+      orders: ("billing/customer/id") is a key
+      orders: (shop.id) is a key
+      orders: customer.id refers to customers(id)
+      orders: "billing/customer/id" refers to customers(id)
+
+      """
+  })
+}
