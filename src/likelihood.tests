@@ -57,3 +57,21 @@ test "however it's spelled, a column is named after just the table that its last
   if has_id { words.push("id") }
   expect is_named_after(spell(words, style), "{table.name}s", "id") == (noun == table)
 }
+
+test "a dot or a slash counts as an underscore does, anywhere in any of the names" {
+  columns =
+    "line_id order_line_id _order_line order_line_no line_no _id id_ Order_LineID a_border_id"
+  (in_column, in_table, in_target) = (each("_", ".", "/"), each("_", ".", "/"), each("_", ".", "/"))
+  for column in columns.words() {
+    for table in "orders lines order_lines _lines lines_ _".words() {
+      for target in "id _id no line_no".words() {
+        respelled = is_named_after(
+          column.replace("_", in_column),
+          table.replace("_", in_table),
+          target.replace("_", in_target),
+        )
+        expect respelled == is_named_after(column, table, target)
+      }
+    }
+  }
+}
