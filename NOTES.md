@@ -4,7 +4,7 @@
 None.
 
 ## Rules that must always hold
-1. A rule is reported as holding only after every row has been checked.
+1. However quickly it's found, a rule is reported as holding only after every row has been checked.
 2. No reported or drafted key contains a smaller key, ordinary or optional, and a finished report leaves out no other key of up to `--max-columns`.
 3. Findings saved before a kill are discarded if their table has changed. For a reference, that's either table.
 4. No shortcut loses a rule: samples and earlier findings skip only what a check of every row wouldn't have reported.
@@ -24,7 +24,7 @@ None.
 - Rows are numbered from 1, without the header.
 - Of the rows that repeat a key, all but the first are offenders. For a dependency, they're those without their group's commonest value, and on a tie the earliest value wins.
 - A reference is likely if the column is named after the target's table or column, or has a value that isn't a whole number of 64 bits, or repeats a value in over a tenth of its rows and uses at least half as many values as the target has. Only rows that have a match count.
-- A column is named after a table if its last words are the table's name, perhaps singular, and perhaps followed by `id` or the target column's name. So `report_id` isn't named after `ports`. Words that are run together, as in `billingcustomerid`, may be cut anywhere if they have such an ending.
+- A column is named after a table if its last words are the table's name, perhaps singular, and perhaps followed by `id` or the target column's name. So `report_id` isn't named after `ports`. Words that are run together, as in `billingcustomerid`, may be cut anywhere if they have such an ending. A dot or a slash in any of those names counts as an underscore.
 - A key or dependency is "perhaps by chance" if its left side contains a near key, or columns that nearly determine the same column. An optional key never is, even if it's a near miss too.
 - An unfinished report lists a table's optional keys only if it has findings for that table that it can use.
 - A column with no values refers to nothing. A table of fewer than two rows has no keys or dependencies to show.

@@ -90,6 +90,8 @@ The folder is trusted, so forged findings would be believed. **If you get a data
 
 These are facts about today's rows. Whether the old application meant them is for you to judge, and "perhaps by chance" marks the doubtful ones.
 
+One sign of a likely reference is a column that's named after its target, as `customer_id`, `customer.id` and `customer/id` are after `customers`. That guess can miss a name (`customer_id` and `public.customers`) or take a wrong one (`stat_id` and `states`).
+
 A profile holds one table in memory, and the unique columns of the others. A million rows of 20 mostly random columns took 5 s to import, and 50 s and 450 MB to profile. Ten million rows of 4 columns took 12 s and 6 s, in 1.5 GB.
 
 `report` and `rules` hold one table in memory, and the different values of any columns that more than three near misses refer to.

@@ -2,6 +2,8 @@
 // from 1, so any small number, such as a quantity or another table's id, fits nearly all of them.
 import ./tables { Column }
 
+const separators = ascii_set("_- ./")
+
 pub data TargetFacts { table_name: Text, column_name: Text, value_count: Size }
 
 // Only the rows that have a match are evidence, so the `offending_rows` are left out.
@@ -48,7 +50,5 @@ fn word_starts(name: [u8]) -> List<Int> {
   })
 }
 
-// Makes customer_id, CustomerID and "Customer id" the same.
-fn letters(name: Str) -> Text {
-  name.lower_ascii().replace("_", "").replace("-", "").replace(" ", "")
-}
+// Makes customer_id, customer.id, CustomerID and "Customer id" the same.
+fn letters(name: Str) -> Text { name.lower_ascii().split_in(separators).list().join("") }
