@@ -66,6 +66,15 @@ pub fn print(folder: Path, max_rows: Size) -> Bool {
   tables = db.fingerprints()
   var is_finished = true, finder = Finder()
   for index, name in tables.keys() {
+    invariant is_finished == every print_table returned is_done { is_done }
+    invariant if is_finished {
+      every passed in tables.keys()[..index] {
+        any print_table(_, printed, given, _, _) returned true {
+          printed == passed and given == tables
+        }
+      }
+    }
+
     invariant every versions: Versions {
       if table_file.reads_agree(versions) { finder.is_right(versions) }
     }
