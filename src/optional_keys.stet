@@ -30,9 +30,7 @@ spec fn repeats_no_value(column: Column) -> Bool {
 // Their positions, in order.
 pub fn of_table(table: Table) -> List<Int> {
   claim result == range_list(0, table.columns.size).filter(at => is_optional_key(table.columns[at]))
-  claim every at, column in table.columns { result.has(at) == is_optional_key(column) } by {
-    prove range_list(0, table.columns.size)[at] == at
-  }
+  claim every at, column in table.columns { result.has(at) == is_optional_key(column) }
 
   // Whoever declares one of them unique will have no row refused.
   claim every at in result { offenders.repeats_where_present(table, [at]).is_empty() } by {

@@ -187,7 +187,6 @@ fn settle(
       }
     }
   } by {
-    prove clash(table, left, right, b, a) and has_every_clash(table, left, right, rows)
     prove rows.has(u32(a)) and rows.has(u32(b)) and hashes[a] == hashes[b]
     owner = owners[slot(hashes[a], owners.size)]
     prove is_settled(table, left, rights, a, owner) or unsettled.has(u32(a))

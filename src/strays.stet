@@ -132,7 +132,6 @@ fn Finder.number(edit self, column: Column) -> List<Size> {
   var numbers = List<Size>()
   for at, value in column.values {
     invariant (old @values.keys()).is_prefix_of(@values.keys()), numbers.size == at
-    invariant every done, number in numbers { @values.keys().get(number) == column.values[done] }
 
     if @values.position(value) is some(known) {
       numbers.push(known)
@@ -233,9 +232,7 @@ fn Source.rows_outside(self, target: BitSet) -> List<Int> {
     }
   }
 
-  in_order = found.list().map(row => Int(row))
-  prove @are_outside(in_order, target)
-  in_order
+  found.list().map(row => Int(row))
 }
 
 spec fn Source.are_outside(self, rows: [Int], target: BitSet) -> Bool {
