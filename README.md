@@ -105,7 +105,7 @@ The proofs cover what's found and counted. **Reading your CSV and your list, and
 - A column in memory keeps the name and the cells that it was given. It has a number in place of each value, and a rule holds of those numbers just if it holds of the cells.
 - A search finds just the keys, dependencies, references and near misses that are described above, as far as it has got. So samples and earlier findings lose no rule, wherever it stops.
 - The optional keys that are found are just those that are described above, in the table's order. Whenever a report lists a table's keys, it includes them all. It lists none for a table that has no usable findings.
-- The rows that are found for a near key or dependency each break it together with a row that stays. It holds without them, and wouldn't without fewer. For a reference, they're just the rows whose value no row of the target has.
+- The rows that are found for a near key or dependency each break it together with a row that stays. It holds without them, and wouldn't without fewer.
 - Saved findings are only used if their table still has the same fingerprint (a SHA-256 of its contents), and references only if their target does too. Findings that name another table aren't used. Those that pass these checks decode as they were encoded.
 - A report that doesn't fail counts as finished just if every table that it found has up-to-date findings, with nothing left to search. Otherwise it exits with 3.
 - A profile that succeeds has saved a finished search for every table that it found, with the settings that it was given.
@@ -116,7 +116,7 @@ The proofs cover what's found and counted. **Reading your CSV and your list, and
 - Each key or dependency that's listed holds in every row, and has no spare column. No key that's listed or drafted contains a smaller key, ordinary or optional. Once the search is finished, the report leaves out no other key, and no dependency, of up to `--max-columns`.
 - A column is only listed as an optional key if it is one.
 - A reference is only listed under "Likely references" if every row that has a value has a match in the target.
-- A near miss's count is exact, and the report finds that many rows for it.
+- A near miss's count is exact, and the report finds that many rows for it. For a reference, they're just the rows whose value no row of the target has, whether the target was read again or remembered.
 - `check` counts exactly the rows that break each rule, as it read that rule. If it doesn't fail, it judges at least one rule and every rule that it read, and exits with 4 just if one is broken. None of this depends on findings.
 - No row breaks a rule that `rules` drafts as holding. The points about a draft also take for granted that a table's columns have different names, which an import checks.
 
@@ -134,4 +134,5 @@ The proofs cover what's found and counted. **Reading your CSV and your list, and
 - How a list is read or refused, and a check's text: the word and count in each verdict, the order, totals, spare columns and listed rows. Whole outputs are compared with a checker that compares the cells as text.
 - That a draft has just the report's firm rules, optional keys and near misses, in its order, that each near miss is behind `# `, and that nothing is drafted from an unfinished profile.
 - That commands end and don't crash, that files are replaced whole, and that a resumed profile keeps its work and prints its lines in the same order. The tests simulate kills, power cuts, failing disks and commands that run at once, and kill a real profile of a million rows.
+- That a few repeated rows don't make a profile much slower, nor gaps in the ids a report or a draft.
 - Which references count as likely, and which rules as "perhaps by chance". Those are guesses.
