@@ -12,10 +12,22 @@ import ./search { Finding }
 const people = "id,name\n1,Ann\n2,\n3,Ann\n"
 const other_people = "id,name\n1,Ann\n1,Bo\n"
 
-// Runs a test's commands on a machine whose database has the table `people`.
+// Runs a test's commands on a machine that has keyscan, and no files.
+fn with_machine(scene: fn()) { with_files([], scene) }
+
+// Each of the files is a path and its contents.
+fn with_files(files: [(Str, [u8])], scene: fn()) {
+  scenarios.run(main, autostart: false, files: files, scene)
+}
+
+// The machine has two dumps of people, and no database.
+fn with_dumps(scene: fn()) {
+  with_files([("people.csv", people), ("other.csv", other_people)], scene)
+}
+
+// The machine has those dumps, and its database has the table `people`.
 fn with_people(scene: fn()) {
-  files: List<(Str, [u8])> = [("people.csv", people), ("other.csv", other_people)]
-  scenarios.run(main, autostart: false, files: files, () => {
+  with_dumps(() => {
     expect output_of("import db people people.csv") == "people: imported 3 rows\n"
     scene()
   })
@@ -69,7 +81,7 @@ test "each separator splits at its own character, and at no other" with scenario
     if c is not '"' | '\r' | '\n' and "{c}" != separator { others.push_char(c) }
   }
 
-  scenarios.run(main, autostart: false, () => {
+  with_machine(() => {
     dump = "a{separator}b\n{others}{separator}{others}\n"
     _ = output_of("import db t --separator {option}", input: dump)
     expect csv.rows(output_of("export db t"), ',') == [["a", "b"], [others, others]]
@@ -77,7 +89,7 @@ test "each separator splits at its own character, and at no other" with scenario
 }
 
 test "a dump with pipes keeps the other marks in its cells" with scenarios {
-  scenarios.run(main, autostart: false, () => {
+  with_machine(() => {
     dump = "id|note\n1|a,b\n2|c:d\te\n"
     expect output_of("import db notes --separator pipe", input: dump) == "notes: imported 2 rows\n"
     expect output_of("export db notes") == "id,note\n1,\"a,b\"\n2,c:d\te\n"
@@ -86,7 +98,7 @@ test "a dump with pipes keeps the other marks in its cells" with scenarios {
 
 test "column names keep their case and their spaces" with scenarios {
   dump = "CustomerID\tcustomerid\t Full Name \n1\t7\tLee, Ann\n2\t8\ta|b;c:d\n"
-  scenarios.run(main, autostart: false, () => {
+  with_machine(() => {
     scenarios.write_file("handover/people.tsv", dump)
     expect output_of("import handover People handover/people.tsv --separator tab")
       == "People: imported 2 rows\n"
@@ -102,7 +114,7 @@ test "any column names read back exactly, whatever the separator" (drawn: List<T
   names.extend(["CustomerID", "customerid", " Full Name "])
   distinct = Set.of(names).keys()
   header = distinct.map(name => `"` + name.replace(`"`, `""`) + `"`).join(separator)
-  scenarios.run(main, autostart: false, () => {
+  with_machine(() => {
     _ = output_of("import db t --separator {option}", input: header)
     expect csv.rows(output_of("export db t"), ',') == [distinct]
   })
@@ -127,7 +139,7 @@ test "mistakes are reported, and change nothing" with scenarios {
 test "a dump is refused if it's among the files that the database replaces" with scenarios {
   dump = each("d/tables/people", "./d/tables/people.csv", "d/findings/people")
   is_database = each(false, true)
-  scenarios.run(main, autostart: false, () => {
+  with_machine(() => {
     if is_database { _ = output_of("import d other", input: other_people) }
     scenarios.write_file(dump.trim_prefix("./"), people)
     result = run_command("import d people {dump}")
@@ -158,8 +170,7 @@ const schema = "CREATE TABLE orders (id integer);\n"
 test "a project's own tables/ isn't taken for a database's" with scenarios {
   folder = each("shop", ".")
   path = Text("{folder}/tables/orders.sql".trim_prefix("./"))
-  files: List<(Str, [u8])> = [(path, schema), ("orders.csv", "id\n1\n2\n")]
-  scenarios.run(main, autostart: false, files: files, () => {
+  with_files([(path, schema), ("orders.csv", "id\n1\n2\n")], () => {
     is_readable = each(true, false)
     if not is_readable {
       scenarios.main_host().edit_disk(disk => disk.denied.push(path))
@@ -174,7 +185,7 @@ test "a project's own tables/ isn't taken for a database's" with scenarios {
 
 test "a user's notes in findings/ aren't overwritten" with scenarios {
   notes = "Ask why totals differ.\n"
-  scenarios.run(main, autostart: false, () => {
+  with_machine(() => {
     scenarios.write_file("audit/findings/orders", notes)
     expect run_command("import audit orders", input: "id\n1\n2\n") == has_own_files("audit")
     expect run_command("profile audit") == no_database("audit")
@@ -237,7 +248,7 @@ test "whatever a folder has in it, no commands replace or remove any of that" (
   steps: [Step; 6],
 ) with scenarios {
   set_time_limit(120s)
-  scenarios.run(main, autostart: false, () => {
+  with_machine(() => {
     scenarios.write_file("people.csv", people)
     for place in empty_folders { make_folder(place.path) }
     files = [own.0, own.1].filter_map(file => file)
@@ -269,7 +280,7 @@ test "whatever a folder has in it, no commands replace or remove any of that" (
 }
 
 test "a file that arrives while the first import reads its dump is left alone" with scenarios {
-  scenarios.run(main, autostart: false, () => {
+  with_machine(() => {
     importing = scenarios.start_command("import db people")
     importing.type_text(people)
     scenarios.wait(1s)
@@ -284,7 +295,7 @@ test "a file that arrives while the first import reads its dump is left alone" w
 
 test "whatever stops a first import, it can be run again" with scenarios {
   set_time_limit(120s)
-  scenarios.run(main, autostart: false, () => {
+  with_machine(() => {
     simulate(() => { _ = run_command("import db people", input: people) })
 
     _ = output_of("import db people", input: people)
@@ -439,7 +450,7 @@ const customers = """
   """
 
 test "the report has the rules that hold, and near misses with their rows" with scenarios {
-  scenarios.run(main, autostart: false, () => {
+  with_machine(() => {
     _ = output_of("import db customers", input: customers)
     _ = output_of("profile db --tolerance 25")
     expect output_of("report db") == """
@@ -472,7 +483,7 @@ test "the report has the rules that hold, and near misses with their rows" with 
 
 test "a dependency that adds to a near miss is marked, and a missing value is shown"
     with scenarios {
-  scenarios.run(main, autostart: false, () => {
+  with_machine(() => {
     _ = output_of("import db t", input: "kind,state\n" + "a,on\nb,on\n".repeat(3) + "c,\n")
     _ = output_of("profile db --tolerance 20")
     expect output_of("report db").ends_with("""
@@ -489,7 +500,7 @@ test "a dependency that adds to a near miss is marked, and a missing value is sh
 const orders = "id,customer_id,shop\n1,2,north\n2,9,north\n3,,south\n4,2,south\n5,3,north\n"
 
 test "the report has references, and drops them when their target changes" with scenarios {
-  scenarios.run(main, autostart: false, () => {
+  with_machine(() => {
     _ = output_of("import db customers", input: "id\n1\n2\n3\n4\n5\n5\n")
     _ = output_of("import db orders", input: orders)
     _ = output_of("import db stores", input: "code\nnorth\nsouth\n")
@@ -525,7 +536,7 @@ test "the report has references, and drops them when their target changes" with 
 }
 
 test "a value that has no match doesn't make a reference likely" with scenarios {
-  scenarios.run(main, autostart: false, () => {
+  with_machine(() => {
     _ = output_of("import db customers", input: "id\n1\n2\n3\n4\n5\n6\n7\n")
     _ = output_of("import db lines", input: "quantity\n1\n2\n1\n2\nN/A\n")
     _ = output_of("profile db --tolerance 20")
@@ -556,7 +567,7 @@ test "a near miss is as likely as it would be without its offending rows" (
   matching = "1\n" + ids.map(id => "{id}\n").join("")
   prefix = if are_numbers { "9" } else { "x" }
   offending = strays.first_items(ids.size / 2).map(stray => "{prefix}{stray}\n").join("")
-  scenarios.run(main, autostart: false, () => {
+  with_machine(() => {
     _ = output_of("import db codes", input: "id\n1\n2\n3\n4\n5\n6\n7\n8\n")
     expect is_called_likely(matching + offending) == is_called_likely(matching)
   })
@@ -582,7 +593,7 @@ fn unfinished(row_count: Int, reason: Str) -> CommandResult {
 }
 
 test "a table of no rows or one has no rules to show" with scenarios {
-  scenarios.run(main, autostart: false, () => {
+  with_machine(() => {
     _ = output_of("import db t", input: each("a,b\n", "a,b\n1,2\n"))
     _ = output_of("profile db")
     expect output_of("report db")
@@ -601,16 +612,21 @@ fn import_as_dump(name: Str, table: Table) {
   _ = output_of("import db {name}", input: dump.utf8_lossy())
 }
 
+// The report of the database states just what the model finds in the tables that were stored.
+fn expect_model_report(stored: Map<Text, Table>, max_columns: Int, percent: Int) {
+  expect facts.in_report(output_of("report db --all-rows"))
+    == facts.expected(stored, max_columns, percent)
+}
+
 // The second profile goes further in one table, and finds the other changed.
-fn expect_model_reports(seed: u32, row_count: RowCount, percent: Percent) {
-  scenarios.run(main, autostart: false, () => {
+fn profile_twice_against_model(seed: u32, row_count: RowCount, percent: Percent) {
+  with_machine(() => {
     var stored = Map<Text, Table>()
     import_random(edit stored, "kept", seed, row_count)
     for max_columns in [1, 3] {
       import_random(edit stored, "changed", Int(seed) + max_columns, RowCount(row_count / 2))
       _ = output_of("profile db --max-columns {max_columns} --tolerance {percent}")
-      expect facts.in_report(output_of("report db --all-rows"))
-        == facts.expected(stored, max_columns, percent)
+      expect_model_report(stored, max_columns, percent)
     }
   })
 }
@@ -623,12 +639,12 @@ test "the report states just what trying everything finds" (
   percent: Percent,
 ) with scenarios {
   set_time_limit(120s)
-  expect_model_reports(seed, row_count, percent)
+  profile_twice_against_model(seed, row_count, percent)
 }
 
 test "it does so for tables that are long enough for samples and near misses" with scenarios {
   set_time_limit(120s)
-  expect_model_reports(u32(each(0..12)), 200, 8)
+  profile_twice_against_model(u32(each(0..12)), 200, 8)
 }
 
 const shops = "code,city\nnorth,Lille\nsouth,Nice\n"
@@ -671,7 +687,7 @@ test "whatever stops a profile, and whatever changes next, it resumes to the rig
     with scenarios {
   set_time_limit(120s)
   change = each(Change.all)
-  scenarios.run(main, autostart: false, () => {
+  with_machine(() => {
     expected = report_from_scratch(change)
     import_shops("db")
     simulate(() => { _ = run_command("profile db --save-every 0s") })
@@ -684,7 +700,7 @@ test "whatever stops a profile, and whatever changes next, it resumes to the rig
 }
 
 test "a report beside a profile shows its progress, and a kill doesn't lose that" with scenarios {
-  scenarios.run(main, autostart: false, () => {
+  with_machine(() => {
     expected = report_from_scratch(:nothing)
     import_shops("db")
     scenarios.set_disk_fault(:slow(1s))
@@ -706,7 +722,7 @@ test "a report beside a profile shows its progress, and a kill doesn't lose that
 }
 
 test "a profile stops if another program replaces a table under it" with scenarios {
-  scenarios.run(main, autostart: false, () => {
+  with_machine(() => {
     import_shops("db")
     scenarios.set_disk_fault(:slow(1s))
     profile = scenarios.start_command("profile db --save-every 0s")
@@ -781,7 +797,7 @@ test "whichever findings are put in a table's place, a profile ends with the rig
     with scenarios {
   set_time_limit(120s)
   (from, to, changed) = (each(Name.all), each(Name.all), each(Name.all))
-  scenarios.run(main, autostart: false, () => {
+  with_machine(() => {
     var stored = Map<Text, Table>()
     for name in Name.all {
       import_random(edit stored, name.name, Int(name == :other), 6)
@@ -795,7 +811,7 @@ test "whichever findings are put in a table's place, a profile ends with the rig
     copy_file("backup", "db/findings/{to.name}")
 
     _ = output_of("profile db")
-    expect facts.in_report(output_of("report db")) == facts.expected(stored, 3, 1)
+    expect_model_report(stored, max_columns: 3, percent: 1)
   })
 }
 
@@ -821,8 +837,7 @@ test "they do so while one of them marks the database" with scenarios {
     each(Concurrent.add, Concurrent.drop),
   )
   is_new = each(false, true)
-  files: List<(Str, [u8])> = [("people.csv", people), ("other.csv", other_people)]
-  scenarios.run(main, autostart: false, files: files, () => {
+  with_dumps(() => {
     if not is_new {
       _ = output_of("import db people people.csv")
       remove_mark()
@@ -852,7 +867,7 @@ const returned_lines = """
   """
 
 fn with_returns(scene: fn()) {
-  scenarios.run(main, autostart: false, () => {
+  with_machine(() => {
     expect output_of("import db lines", input: order_lines) == "lines: imported 6 rows\n"
     expect output_of("import db returns", input: returned_lines) == "returns: imported 5 rows\n"
     scene()
@@ -961,7 +976,7 @@ test "a check needs only its list and the tables that it names" with scenarios {
 }
 
 fn expect_model_check(seed: u32, row_count: RowCount) {
-  scenarios.run(main, autostart: false, () => {
+  with_machine(() => {
     var stored = Map<Text, Table>(), rng = random.new(seed)
     import_random(edit stored, "long", seed, row_count)
     import_random(edit stored, "short", seed, RowCount(row_count / 2))
@@ -1059,7 +1074,7 @@ test "nothing is drafted while any table's profile is unfinished" with scenarios
 test "whatever stops a profile, there's a draft just if the report is finished" with scenarios {
   set_time_limit(120s)
   change = each(Change.all)
-  scenarios.run(main, autostart: false, () => {
+  with_machine(() => {
     _ = report_from_scratch(change)
     whole = CommandResult { stdout: output_of("rules fresh-{change.name}") }
     import_shops("db")
@@ -1100,13 +1115,20 @@ fn expect_draft_holds(draft: Str) {
       + "{plain.size.with_noun("rule")} checked, 0 broken\n"
 }
 
+// The draft of the database has just what its report says, and its plain lines hold.
+fn expect_draft_follows_report() {
+  draft = output_of("rules db")
+  expect draft == copied_from(output_of("report db --rows 0"))
+  expect_draft_holds(draft)
+}
+
 test "a draft is what the report says, and its plain lines hold" (
   seed: u32,
   row_count: FewRows,
   percent: Percent,
 ) with scenarios {
   set_time_limit(120s)
-  scenarios.run(main, autostart: false, () => {
+  with_machine(() => {
     var stored = Map<Text, Table>()
 
     // The second table is searched last, but is listed first.
@@ -1115,9 +1137,7 @@ test "a draft is what the report says, and its plain lines hold" (
       _ = output_of("profile db --tolerance {3 * percent}")
     }
 
-    draft = output_of("rules db")
-    expect draft == copied_from(output_of("report db --rows 0"))
-    expect_draft_holds(draft)
+    expect_draft_follows_report()
   })
 }
 
@@ -1126,7 +1146,7 @@ test "a draft's lines hold, whatever the names" (drawn: Text) with scenarios {
   table = each("#a:(b),é", "NULL")
   names = [" {drawn}", "{drawn}\r\n# \"\\", "never", "refers to", "NULL"]
   header = names.map(name => `"` + name.replace(`"`, `""`) + `"`).join(",")
-  scenarios.run(main, autostart: false, () => {
+  with_machine(() => {
     _ = output_of("import db {table}", input: "{header}\na,a,0,x,\nb,a,0,x,\nc,b,0,y,\n")
     _ = output_of("profile db")
     draft = output_of("rules db")
@@ -1137,7 +1157,7 @@ test "a draft's lines hold, whatever the names" (drawn: Text) with scenarios {
 
 test "an optional key is reported and drafted after the ordinary keys" with scenarios {
   dump = "invoice_no,shop,order\nI7,north,a\n,north,b\n,north,c\nI8,south,a\n,south,b\nI9,south,c\n"
-  scenarios.run(main, autostart: false, () => {
+  with_machine(() => {
     expect output_of("import db orders", input: dump) == "orders: imported 6 rows\n"
     expect output_of("profile db") == work("orders", 19, "1 table")
     expect output_of("report db") == """
@@ -1165,7 +1185,7 @@ test "an optional key may be a near miss too, and an empty text is a value" with
 
     """
 
-  scenarios.run(main, autostart: false, () => {
+  with_machine(() => {
     expect output_of("import db staff", input: dump) == "staff: imported 5 rows\n"
     expect output_of("profile db --max-columns 1 --tolerance 20") == work("staff", 32, "1 table")
     expect output_of("report db") == """
@@ -1202,7 +1222,7 @@ test "an optional key may be a near miss too, and an empty text is a value" with
 }
 
 test "an optional key comes before the keys that are perhaps by chance" with scenarios {
-  scenarios.run(main, autostart: false, () => {
+  with_machine(() => {
     _ = output_of(
       "import db t",
       input: "vat_no,desk,name\nV1,,Ann\nV2,b,Ann\nV3,c,Ann\n,d,Ann\n,d,Bo\n",
@@ -1221,7 +1241,7 @@ test "an optional key comes before the keys that are perhaps by chance" with sce
 test "a lone optional key gets the heading, and goes once a value is repeated" with scenarios {
   dump = "vat_no\n" + List.filled_by(1200, row => "V{row}\n\n").join("")
   settings = "  Combinations of up to 3 columns, tolerance 1%\n"
-  scenarios.run(main, autostart: false, () => {
+  with_machine(() => {
     _ = output_of("import db t", input: dump)
     _ = output_of("profile db")
     expect output_of("report db")
@@ -1245,7 +1265,7 @@ const earlier_findings =
     + "9M1YEi1HXjbxS45NSfUbsTU6QFvyrmA="
 
 test "a database that was profiled before there were optional keys has them" with scenarios {
-  scenarios.run(main, autostart: false, () => {
+  with_machine(() => {
     _ = output_of("import db t", input: "vat_no\nV1\n\n\nV2\n")
     saved = codec.from_base64(earlier_findings) else panic("it's base64")
     scenarios.write_file("db/findings/t", saved)
@@ -1263,21 +1283,17 @@ test "the report and the draft are right for a table with many missing values" (
   set_time_limit(120s)
   var stored = Map<Text, Table>()
   stored["t"] = sparse_table(seed, row_count)
-  scenarios.run(main, autostart: false, () => {
+  with_machine(() => {
     import_as_dump("t", stored["t"])
     _ = output_of("profile db --tolerance {3 * percent}")
-    expect facts.in_report(output_of("report db --all-rows"))
-      == facts.expected(stored, 3, 3 * percent)
-
-    draft = output_of("rules db")
-    expect draft == copied_from(output_of("report db --rows 0"))
-    expect_draft_holds(draft)
+    expect_model_report(stored, max_columns: 3, percent: 3 * percent)
+    expect_draft_follows_report()
   })
 }
 
 test "a key that contains an optional key is neither reported nor drafted" with scenarios {
   keys = "  Keys\n    (vat_no) is unique where present, with a value in 2 rows\n"
-  scenarios.run(main, autostart: false, () => {
+  with_machine(() => {
     _ = output_of("import db t", input: "vat_no,name\nV1,ann\nV2,ann\n,ann\n,bob\n")
     expect output_of("profile db") == work("t", 8, "1 table")
     expect output_of("report db").ends_with(keys)
@@ -1362,7 +1378,7 @@ fn expect_check_of(lines: [ListLine], result: CommandResult) {
 test "the report and the draft are right if many tables nearly fit each other" (seed: u32)
     with scenarios {
   set_time_limit(120s)
-  scenarios.run(main, autostart: false, () => {
+  with_machine(() => {
     var stored = Map<Text, Table>(), rng = random.new(seed)
     for name in ["a", "b", "c", "d", "e"] {
       ids = List.filled_by(30, id => id).filter(_ => not rng.chance(0.1))
@@ -1372,13 +1388,13 @@ test "the report and the draft are right if many tables nearly fit each other" (
     }
 
     _ = output_of("profile db --tolerance 20")
-    expect facts.in_report(output_of("report db --all-rows")) == facts.expected(stored, 3, 20)
-    expect output_of("rules db") == copied_from(output_of("report db --rows 0"))
+    expect_model_report(stored, max_columns: 3, percent: 20)
+    expect_draft_follows_report()
   })
 }
 
 test "a column of flattened JSON refers to the table that it's named after" with scenarios {
-  scenarios.run(main, autostart: false, () => {
+  with_machine(() => {
     dump = "id,vat_no,name,desk\n1,V1,ann,a\n2,V2,ann,b\n3,,ann,\n4,,bob,a\n"
     _ = output_of("import db customers", input: dump)
     _ = output_of(
