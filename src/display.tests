@@ -23,9 +23,9 @@ test read_whole {
   `"\u{100000041}"`  => none
 }
 
-test "any text reads back" (raw: Text) { expect read_whole(text(raw)) == raw }
+test "any text reads back as it was shown" (raw: Text) { expect read_whole(text(raw)) == raw }
 
-test "every character reads back" {
+test "every character reads back as it was shown" {
   set_time_limit(120s)
   for code in 0..=0x10ffff {
     c = Char.of(u32(code)) else continue

@@ -19,7 +19,7 @@ fn cells(table: Table, column: Int) -> List<Text?> {
   List.filled_by(table.row_count, row => table.columns[column].cell(row).map(cell => Text(cell)))
 }
 
-test "quotes, line breaks and missing values" {
+test "a dump's quotes, line breaks and missing values are read" {
   table = read("\u{feff}id,note\r\n1,\"a,\"\"b\"\"\r\n\nc\"\r\n\r\n2,\r\n3,\"\"")
   expect table.columns.map(column => column.name) == ["id", "note"]
   expect cells(table, 1) == [some("a,\"b\"\r\n\nc"), none, some("")]

@@ -20,7 +20,7 @@ fn fits(cells: [Str], value_count: Size) -> Bool {
   is_likely(table_of(["c2"[..]] + cells).columns[0], [], target)
 }
 
-test "where names say nothing, the values decide" {
+test "where names say nothing, the values decide whether a reference is likely" {
   expect fits(["FR"], 200)
   expect fits(["1", "2", "1", "2"], 4)
   expect not fits(["1", "2", "1", "2"], 5)

@@ -120,7 +120,7 @@ test "any column names read back exactly, whatever the separator" (drawn: List<T
   })
 }
 
-test "mistakes are reported, and change nothing" with scenarios {
+test "a wrong dump, folder or table name is reported, and changes nothing" with scenarios {
   with_people(() => {
     expect run_command("import db people", input: "a,b\n1,2\n3\n")
       == failure("line 3: expected 2 cells, but found 1")
@@ -432,7 +432,7 @@ test "a profile says why it discards saved findings" with scenarios {
   })
 }
 
-test "settings that make no sense are refused" with scenarios {
+test "a profile refuses settings that make no sense" with scenarios {
   option = each("--max-columns 0", "--tolerance 50", "--tolerance=-1", "--tolerance 0.001")
   with_people(() => expect run_command("profile db {option}").exit_code == 2)
 }
@@ -642,7 +642,8 @@ test "the report states just what trying everything finds" (
   profile_twice_against_model(seed, row_count, percent)
 }
 
-test "it does so for tables that are long enough for samples and near misses" with scenarios {
+test "the report agrees with the model on tables long enough for samples and near misses"
+    with scenarios {
   set_time_limit(120s)
   profile_twice_against_model(u32(each(0..12)), 200, 8)
 }
@@ -830,7 +831,7 @@ test "two commands at once act as if one ran after the other" (
   with_people(() => check_concurrent(first.arguments, second.arguments))
 }
 
-test "they do so while one of them marks the database" with scenarios {
+test "two commands at once take turns while one of them marks the database" with scenarios {
   set_time_limit(120s)
   (first, second) = (
     each(Concurrent.replace, Concurrent.drop, Concurrent.list),
@@ -993,7 +994,7 @@ test "a check prints just what comparing cells finds" (seed: u32, row_count: Few
   expect_model_check(seed, row_count)
 }
 
-test "it does so for longer tables" with scenarios {
+test "a check of longer tables prints just what comparing cells finds" with scenarios {
   set_time_limit(120s)
   expect_model_check(u32(each(0..8)), 300)
 }

@@ -9,7 +9,10 @@ test "a row has to match one row of the target in all its columns" {
   expect unmatched_rows(table, [0, 1], table_of(["a b"]).columns) == [0, 1, 3, 5]
 }
 
-test "it finds the rows that comparing cells does" (seed: u32, sizes: (RowCount, RowCount)) {
+test "the unmatched rows are those that comparing cells finds" (
+  seed: u32,
+  sizes: (RowCount, RowCount),
+) {
   (table, to) = (random_table(seed, sizes.0), random_table(Int(seed) + each(0, 1), sizes.1))
   pairs: List<(List<Int>, List<Int>)> = [([0], [1]), ([1, 2], [2, 1]), ([4, 0, 3], [4, 0, 3])]
   for (columns, targets) in pairs {

@@ -12,7 +12,7 @@ fn without(table: Table, removed: Set<Int>) -> Table {
   Table { row_count: kept.size, columns }
 }
 
-test "the commonest value is kept, or the earliest on a tie" {
+test "a dependency keeps the rows with the commonest value, or the earliest on a tie" {
   table = table_of(["zip city", "1 Pari", "2 Nice", "1 Paris", "2 Lyon", "1 Paris"])
   expect of_rule(table, Rule { left: [0], right: 1 })
     == [Offender { row: 0, kept: 2 }, Offender { row: 3, kept: 1 }]

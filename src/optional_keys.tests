@@ -1,9 +1,11 @@
 import ./model
 import ./samples { table_of }
 
-fn is_found(cells: Str) -> Bool { of_table(table_of("name {cells}".words().list())) == [0] }
+fn is_found_as_optional_key(cells: Str) -> Bool {
+  of_table(table_of("name {cells}".words().list())) == [0]
+}
 
-test is_found {
+test is_found_as_optional_key {
   "a b - -"   => true
   "- 1 - 01"  => true
   "a b -"     => false
@@ -14,7 +16,7 @@ test is_found {
   ""          => false
 }
 
-test "counting agrees with comparing the cells, wherever the gaps and repeats are" {
+test "counting finds the optional keys that comparing cells does, wherever the gaps are" {
   var rows: List<Str> = ["name"]
   for _ in 0..each(0..7) { rows.push(each("-", "a", "b")) }
   if each(false, true) { rows.push("c") }

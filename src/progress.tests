@@ -23,7 +23,7 @@ test "findings are kept while their tables stay the same" {
   expect read_with(1, 2) == :current(orders())
 }
 
-test "all of them go when their own table changes" { expect read_with(9, 2) == :outdated }
+test "all of a table's findings go when it changes" { expect read_with(9, 2) == :outdated }
 
 test "only the references to a table go when that one changes or is dropped" {
   var expected = orders()

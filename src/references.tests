@@ -31,7 +31,7 @@ test "a stray value counts once for each row that has it" {
   expect find_all(orders, shops, false, 9) == []
 }
 
-test "merging finds just what looking up each cell finds" (
+test "merging finds just the references that looking up each cell finds" (
   seed: u32,
   from_rows: RowCount,
   to_rows: RowCount,

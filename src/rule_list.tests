@@ -4,7 +4,7 @@ fn reprint(line: [u8]) -> Text {
   rule?.line() else "skipped"
 }
 
-test "each form is printed as it's read" {
+test "each form of rule is printed as it's read" {
   line = each(
     "lines: (order, line) is a key",
     "customers: (vat_no) is unique where present",
@@ -83,7 +83,7 @@ test "a rule reads back, whatever its names" (table: Text, first: Text, more: Li
   expect_every_form_reads_back(table, first, more)
 }
 
-test "it does so if they look like a list's own words and marks" {
+test "a rule reads back if its names look like a list's own words and marks" {
   names = "is a key never varies refers to determines # : ( ) , \" \\ \u{feff}".words().list()
   (table, first) = (each(names), each(names))
   expect_every_form_reads_back(table, first, [])

@@ -1,4 +1,5 @@
 // Helpers that make tables for the other tests.
+import bytes { Bytes }
 import random
 import ./tables { ColumnBuilder, Table }
 
@@ -67,3 +68,8 @@ pub fn sparse_table(seed: Int, row_count: RowCount) -> Table {
 
   Table { row_count, columns }
 }
+
+// It's written as a Column is, but can hold anything.
+pub data UncheckedColumn { name: Text = "a", values: List<Text>, codes: List<u32> }
+
+pub UncheckedColumn is Bytes

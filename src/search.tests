@@ -42,7 +42,7 @@ test "the search finds just what trying everything finds" (
   expect_model_findings(random_table(seed, row_count), max_columns, percent)
 }
 
-test "it does so in tables that are long enough for samples and near misses" {
+test "the search agrees with the model on tables long enough for samples and near misses" {
   set_time_limit(120s)
   expect_model_findings(random_table(each(0..30), 250), 3, 4)
 }
@@ -58,7 +58,7 @@ test "a search that's resumed after every step finds the same" (seed: Int, row_c
   expect listed(search) == search_all(table, 4, 4).found
 }
 
-test "keys of one and two columns, a dependency and a constant" {
+test "the search finds keys of one and two columns, a dependency and a constant" {
   table = table_of([
     "id order line customer shop",
     "1 1 1 ann x",

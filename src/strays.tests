@@ -4,7 +4,7 @@ import ./samples { RowCount, random_table }
 
 with Fs, Disk, FileInfo, FileControl = FakeDisk.new()
 
-test "the rows are those that looking up each cell finds, however often a target comes up" (
+test "a Finder agrees with looking up each cell, however often a target comes up" (
   seed: u32,
   row_count: RowCount,
 ) {

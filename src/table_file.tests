@@ -1,5 +1,5 @@
 import system { FakeDisk }
-import ./samples { RowCount, random_table, table_of }
+import ./samples { RowCount, UncheckedColumn, random_table, table_of }
 
 with Fs, Disk, FileInfo, FileControl = FakeDisk.new()
 
@@ -42,13 +42,8 @@ test "damage anywhere in the file is reported" {
   }
 }
 
-// It's written as a Column is, but can hold anything.
-data Unchecked { name: Text = "a", values: List<Text>, codes: List<u32> }
-
-Unchecked is Bytes
-
 // Writes a table of one column, whose checksums are right whatever it holds.
-fn save_unchecked(row_count: Size, column: Unchecked, missing_count: Size = 0) {
+fn save_unchecked(row_count: Size, column: UncheckedColumn, missing_count: Size = 0) {
   encoded = bytes.encode(column)
   summary = ColumnSummary { name: "a", value_count: column.values.size, missing_count }
   block = Block { column: summary, size: encoded.size, digest: sha256.sha256(encoded) }
@@ -56,19 +51,19 @@ fn save_unchecked(row_count: Size, column: Unchecked, missing_count: Size = 0) {
 }
 
 test "a file that makes no sense is damaged, even if its checksums are right" {
-  save_unchecked(2, Unchecked { values: ["x", "y"], codes: [2, 1] })
+  save_unchecked(2, UncheckedColumn { values: ["x", "y"], codes: [2, 1] })
   expect load("t") == table_of(["a", "y", "x"])
 
-  save_unchecked(2, Unchecked { values: ["y", "x"], codes: [2, 1] })
+  save_unchecked(2, UncheckedColumn { values: ["y", "x"], codes: [2, 1] })
   expect load("t") fails Damaged { path: "t" }
-  save_unchecked(3, Unchecked { values: ["x", "y"], codes: [2, 1] })
+  save_unchecked(3, UncheckedColumn { values: ["x", "y"], codes: [2, 1] })
   expect load("t") fails Damaged { path: "t" }
   io.save("t", envelope.wrap(label, "not a header"))
   expect load("t") fails Damaged { path: "t" }
 }
 
 test "a header that miscounts a column's cells is damaged" {
-  column = Unchecked { values: ["x"], codes: [1, 1] }
+  column = UncheckedColumn { values: ["x"], codes: [1, 1] }
   save_unchecked(2, column, missing_count: 1)
   expect load("t") fails Damaged { path: "t" }
 

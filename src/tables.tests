@@ -1,3 +1,5 @@
+import ./samples { UncheckedColumn }
+
 test "a column gives back its cells, and lists each value once, in order" (cells: List<Text?>) {
   var builder = ColumnBuilder("a")
   for cell in cells { builder.add(cell) }
@@ -9,16 +11,11 @@ test "a column gives back its cells, and lists each value once, in order" (cells
   expect column.missing_count() == cells.count(cell => cell is none)
 }
 
-// It's written as a Column is, but can hold anything.
-data Unchecked { name: Text, values: List<Text>, codes: List<u32> }
-
-Unchecked is Bytes
-
-fn is_read(values: List<Text>, codes: List<u32>) -> Bool {
-  bytes.try_decode<Column>(bytes.encode(Unchecked { name: "a", values, codes })) is not none
+fn decodes_as_column(values: List<Text>, codes: List<u32>) -> Bool {
+  bytes.try_decode<Column>(bytes.encode(UncheckedColumn { values, codes })) is not none
 }
 
-test is_read {
+test decodes_as_column {
   ["a", "b"], [2, 0, 1] => true
   [], [0]               => true
   ["b", "a"], [1, 2]    => false
