@@ -1,66 +1,58 @@
-// These tests run the real main on a simulated machine.
+// These tests run the real main on a simulated machine, and so do those in end_to_end/.
 import codec
 import random
-import server/scenarios { CommandResult, check_all_or_nothing, check_concurrent, run_command }
+import server/scenarios { CommandResult, run_command }
+import ./end_to_end/fixtures {
+  Change, FewRows, import_as_dump, import_random, import_shops, people, report_from_scratch,
+  with_people, with_returns,
+}
 import ./facts
 import ./model { Percent }
 import ./model_check
 import ./rules { Rule }
-import ./samples { RowCount, random_table, sparse_table }
+import ./samples { RowCount, sparse_table }
 import ./search { Finding }
 
-const people = "id,name\n1,Ann\n2,\n3,Ann\n"
-const other_people = "id,name\n1,Ann\n1,Bo\n"
-
 // Runs a test's commands on a machine that has keyscan, and no files.
-fn with_machine(scene: fn()) { with_files([], scene) }
+pub fn with_machine(scene: fn()) { with_files([], scene) }
 
 // Each of the files is a path and its contents.
-fn with_files(files: [(Str, [u8])], scene: fn()) {
+pub fn with_files(files: [(Str, [u8])], scene: fn()) {
   scenarios.run(main, autostart: false, files: files, scene)
 }
 
-// The machine has two dumps of people, and no database.
-fn with_dumps(scene: fn()) {
-  with_files([("people.csv", people), ("other.csv", other_people)], scene)
-}
-
-// The machine has those dumps, and its database has the table `people`.
-fn with_people(scene: fn()) {
-  with_dumps(() => {
-    expect output_of("import db people people.csv") == "people: imported 3 rows\n"
-    scene()
-  })
-}
-
-fn output_of(arguments: Str, input: Str = "") -> Text {
+pub fn output_of(arguments: Str, input: Str = "") -> Text {
   result = run_command(arguments, input: input)
   expect result.exit_code == 0 and result.stderr == ""
   result.stdout
 }
 
-fn failure(message: Str) -> CommandResult {
+pub fn failure(message: Str) -> CommandResult {
   CommandResult { exit_code: 1, stderr: "keyscan: {message}\n" }
 }
 
 // A profile's line about a table that's too small for samples.
-fn work(name: Str, scanned: Int, searched: Str) -> Text {
+pub fn work(name: Str, scanned: Int, searched: Str) -> Text {
   "{name}: 0 rules disproved by a sample, {scanned} scanned, {searched} searched for references\n"
 }
 
-test "tables are imported, listed, exported, replaced and dropped" with scenarios {
-  with_people(() => {
-    expect output_of("export db people") == people
-    expect output_of("tables db") == """
-      people: 3 rows
-        id: 3 different values, 0 missing
-        name: 1 different value, 1 missing
+pub data DiskContents { files: Map<Text, List<u8>>, folders: Set<Text> }
 
-      """
+pub fn disk_contents() -> DiskContents {
+  scenarios.main_host().edit_disk(disk => {
+    DiskContents { files: disk.files, folders: Set.of(disk.folders.keys()) }
+  })
+}
 
-    _ = output_of("import db people --separator semicolon", input: "a;b\n1,5;2\n")
-    expect output_of("export db people") == "a,b\n\"1,5\",2\n"
-    expect output_of("drop db people") == "" and output_of("tables db") == ""
+// As a user might, with cp.
+fn copy_file(from: Str, to: Str) {
+  scenarios.write_file(to, scenarios.read_file_bytes(from) else panic("it was saved"))
+}
+
+// Leaves the database as it would be if it had been made before there were marks.
+pub fn remove_mark() {
+  scenarios.main_host().edit_disk(disk => {
+    expect disk.folders.swap_remove("db/tables/.keyscan-database") is not none
   })
 }
 
@@ -117,289 +109,6 @@ test "any column names read back exactly, whatever the separator" (drawn: List<T
   with_machine(() => {
     _ = output_of("import db t --separator {option}", input: header)
     expect csv.rows(output_of("export db t"), ',') == [distinct]
-  })
-}
-
-test "a wrong dump, folder or table name is reported, and changes nothing" with scenarios {
-  with_people(() => {
-    expect run_command("import db people", input: "a,b\n1,2\n3\n")
-      == failure("line 3: expected 2 cells, but found 1")
-    expect run_command("import db people x") == failure("x: no such file or folder")
-    expect run_command("tables x") == failure("x isn't a database, so import a table first")
-    expect run_command("export db x") == failure("there's no table named x")
-    expect run_command("drop db x") == failure("there's no table named x")
-    for name in ["../x", "a/b", ".x"] {
-      expect run_command("import db {name} people.csv").exit_code == 2
-    }
-
-    expect output_of("export db people") == people
-  })
-}
-
-test "a dump is refused if it's among the files that the database replaces" with scenarios {
-  dump = each("d/tables/people", "./d/tables/people.csv", "d/findings/people")
-  is_database = each(false, true)
-  with_machine(() => {
-    if is_database { _ = output_of("import d other", input: other_people) }
-    scenarios.write_file(dump.trim_prefix("./"), people)
-    result = run_command("import d people {dump}")
-    expect scenarios.read_file_bytes(dump.trim_prefix("./")) == people.bytes
-    expect result
-      == if is_database {
-        failure("{dump} is among the database's own files, so choose another folder")
-      } else {
-        has_own_files("d")
-      }
-  })
-}
-
-test "a dump may be beside the database's files" with scenarios {
-  with_people(() => expect output_of("import . people people.csv") == "people: imported 3 rows\n")
-}
-
-fn has_own_files(folder: Str) -> CommandResult {
-  failure("{folder} has files of its own in tables/ or findings/, so choose another folder")
-}
-
-fn no_database(folder: Str) -> CommandResult {
-  failure("{folder} isn't a database, so import a table first")
-}
-
-const schema = "CREATE TABLE orders (id integer);\n"
-
-test "a project's own tables/ isn't taken for a database's" with scenarios {
-  folder = each("shop", ".")
-  path = Text("{folder}/tables/orders.sql".trim_prefix("./"))
-  with_files([(path, schema), ("orders.csv", "id\n1\n2\n")], () => {
-    is_readable = each(true, false)
-    if not is_readable {
-      scenarios.main_host().edit_disk(disk => disk.denied.push(path))
-    }
-
-    expect run_command("import {folder} orders orders.csv") == has_own_files(folder)
-    expect run_command("drop {folder} orders.sql") == no_database(folder)
-    expect run_command("profile {folder}") == no_database(folder)
-    expect scenarios.read_file(path) == schema
-  })
-}
-
-test "a user's notes in findings/ aren't overwritten" with scenarios {
-  notes = "Ask why totals differ.\n"
-  with_machine(() => {
-    scenarios.write_file("audit/findings/orders", notes)
-    expect run_command("import audit orders", input: "id\n1\n2\n") == has_own_files("audit")
-    expect run_command("profile audit") == no_database("audit")
-    expect scenarios.read_file("audit/findings/orders") == notes
-  })
-}
-
-table Place | path: Str     | is_in_the_way: Bool {
-  top       | "db"          | false
-  other     | "db/dumps"    | false
-  tables    | "db/tables"   | true
-  findings  | "db/findings" | true
-}
-
-table FileName   | path: Str {
-  like_a_table   | "people"
-  ordinary       | "people.sql"
-  hidden         | ".gitkeep"
-  like_a_save    | ".people.5febfa3518d4930e.saving~"
-  like_the_mark  | ".keyscan-database"
-  in_a_subfolder | "old/people"
-}
-
-table Contents | text: Str {
-  empty        | ""
-  ordinary     | schema
-  like_a_table | "KSTABLE1" + schema + schema
-}
-
-data UsersFile { place: Place, name: FileName, contents: Contents }
-
-table Step     | arguments: Str {
-  import_file  | "import db people people.csv"
-  import_input | "import db people.sql"
-  export       | "export db people"
-  drop         | "drop db people"
-  drop_other   | "drop db people.sql"
-  list         | "tables db"
-  profile      | "profile db"
-  report       | "report db"
-  rules        | "rules db"
-  check        | "check db"
-}
-
-data DiskContents { files: Map<Text, List<u8>>, folders: Set<Text> }
-
-fn disk_contents() -> DiskContents {
-  scenarios.main_host().edit_disk(disk => {
-    DiskContents { files: disk.files, folders: Set.of(disk.folders.keys()) }
-  })
-}
-
-fn make_folder(path: Str) {
-  scenarios.main_host().edit_disk(disk => { disk.folders[path] = true })
-}
-
-test "whatever a folder has in it, no commands replace or remove any of that" (
-  own: (UsersFile?, UsersFile?),
-  empty_folders: List<Place>,
-  steps: [Step; 6],
-) with scenarios {
-  set_time_limit(120s)
-  with_machine(() => {
-    scenarios.write_file("people.csv", people)
-    for place in empty_folders { make_folder(place.path) }
-    files = [own.0, own.1].filter_map(file => file)
-    for file in files {
-      scenarios.write_file("{file.place.path}/{file.name.path}", file.contents.text)
-    }
-
-    // The fake disk only lists the folders above those once a command has used it.
-    expect run_command("tables elsewhere") == no_database("elsewhere")
-
-    original = disk_contents()
-    var is_database = false
-    for step in steps {
-      result = run_command(step.arguments, input: people)
-      if step is not :import_file | :import_input {
-        expect (result == no_database("db")) == (not is_database)
-      } else if files.any(file => file.place.is_in_the_way) {
-        expect result == has_own_files("db")
-      } else {
-        expect result.exit_code == 0
-        is_database = true
-      }
-
-      now = disk_contents()
-      if not is_database { expect now == original }
-      for path, contents in original.files { expect now.files.get(path) == contents }
-    }
-  })
-}
-
-test "a file that arrives while the first import reads its dump is left alone" with scenarios {
-  with_machine(() => {
-    importing = scenarios.start_command("import db people")
-    importing.type_text(people)
-    scenarios.wait(1s)
-
-    path = each("db/tables/people", "db/findings/people")
-    scenarios.write_file(path, schema)
-    importing.close_input()
-    expect importing.wait_for_exit(1m) == 1 and importing.stderr() == has_own_files("db").stderr
-    expect scenarios.read_file(path) == schema
-  })
-}
-
-test "whatever stops a first import, it can be run again" with scenarios {
-  set_time_limit(120s)
-  with_machine(() => {
-    simulate(() => { _ = run_command("import db people", input: people) })
-
-    _ = output_of("import db people", input: people)
-    scenarios.power_loss()
-    expect output_of("export db people") == people
-  })
-}
-
-// Leaves the database as it would be if it had been made before there were marks.
-fn remove_mark() {
-  scenarios.main_host().edit_disk(disk => {
-    expect disk.folders.swap_remove("db/tables/.keyscan-database") is not none
-  })
-}
-
-test "a database with no mark opens, with its findings, and reading it changes nothing"
-    with scenarios {
-  with_people(() => {
-    _ = output_of("profile db")
-    printed = output_of("report db")
-    remove_mark()
-
-    original = disk_contents()
-    expect output_of("report db") == printed and output_of("export db people") == people
-    expect disk_contents() == original
-    expect output_of("profile db") == work("people", 0, "0 tables")
-  })
-}
-
-test "a database stays one when all its tables are damaged or dropped" with scenarios {
-  with_people(() => {
-    _ = output_of("import db other other.csv")
-    _ = output_of("profile db")
-    if each(false, true) { remove_mark() }
-
-    scenarios.write_file("db/tables/other", "")
-    _ = output_of("drop db people")
-    _ = output_of("import db other other.csv")
-    expect output_of("export db other") == other_people
-
-    scenarios.write_file("db/tables/other", "")
-    _ = output_of("drop db other")
-    expect output_of("tables db") == ""
-  })
-}
-
-test "an import marks a database that had no mark" with scenarios {
-  with_people(() => {
-    remove_mark()
-    _ = output_of("import db people other.csv")
-    scenarios.write_file("db/tables/people", "")
-    expect output_of("drop db people") == ""
-  })
-}
-
-test "a damaged table is reported, and can be imported again" with scenarios {
-  with_people(() => {
-    scenarios.write_file("db/tables/people", "id,name\n")
-    expect run_command("export db people")
-      == failure("db/tables/people is damaged, so import that table again")
-    _ = output_of("import db people people.csv")
-    expect output_of("export db people") == people
-  })
-}
-
-test "whatever fails, a table is the old one or the new one" with scenarios {
-  command = each("import db people other.csv", "import db other other.csv", "drop db people")
-  with_people(() => check_all_or_nothing(command, reads: ["tables db", "export db people"]))
-}
-
-test "a drop removes what a killed import left of the table" with scenarios {
-  with_people(() => {
-    scenarios.set_disk_fault(:slow(1s))
-    importing = scenarios.start_command("import db people other.csv")
-    scenarios.wait_for(10m, () => scenarios.count_files_containing("KSTABLE1") == 2)
-    importing.signal(:kill)
-    scenarios.set_disk_fault(:ok)
-
-    _ = output_of("drop db people")
-    expect scenarios.count_files_containing("KSTABLE1") == 0
-  })
-}
-
-test "whatever stops a command, dropping the table then leaves no file" with scenarios {
-  set_time_limit(120s)
-  command = each("import db people other.csv", "profile db", "drop db people")
-  with_people(() => {
-    _ = output_of("profile db")
-    simulate(() => { _ = run_command(command) })
-
-    dropped = run_command("drop db people")
-    expect dropped == CommandResult {}
-      or command == "drop db people" and dropped == failure("there's no table named people")
-    paths = scenarios.main_host().edit_disk(disk => disk.files.keys())
-    expect paths.filter(path => path.contains("db/")) == []
-  })
-}
-
-test "a drop keeps a table that's named like a temporary file" with scenarios {
-  name = each("tmp-1-2-3-4", "x.5febfa3518d4930e.saving~")
-  with_people(() => {
-    _ = output_of("import db {name} other.csv")
-    _ = output_of("drop db people")
-    expect output_of("export db {name}") == other_people
   })
 }
 
@@ -601,17 +310,6 @@ test "a table of no rows or one has no rules to show" with scenarios {
   })
 }
 
-fn import_random(edit stored: Map<Text, Table>, name: Str, seed: Int, row_count: RowCount) {
-  stored[name] = random_table(seed, row_count)
-  import_as_dump(name, stored[name])
-}
-
-fn import_as_dump(name: Str, table: Table) {
-  var dump = List<u8>()
-  dumps.write(table, line => dump.extend(line))
-  _ = output_of("import db {name}", input: dump.utf8_lossy())
-}
-
 // The report of the database states just what the model finds in the tables that were stored.
 fn expect_model_report(stored: Map<Text, Table>, max_columns: Int, percent: Int) {
   expect facts.in_report(output_of("report db --all-rows"))
@@ -631,8 +329,6 @@ fn profile_twice_against_model(seed: u32, row_count: RowCount, percent: Percent)
   })
 }
 
-type FewRows = Int where 0 <= it <= 40
-
 test "the report states just what trying everything finds" (
   seed: u32,
   row_count: FewRows,
@@ -646,30 +342,6 @@ test "the report agrees with the model on tables long enough for samples and nea
     with scenarios {
   set_time_limit(120s)
   profile_twice_against_model(u32(each(0..12)), 200, 8)
-}
-
-const shops = "code,city\nnorth,Lille\nsouth,Nice\n"
-const visits = "day,shop,city\n1,north,Lille\n1,south,Nice\n2,north,Lille\n"
-
-// A change that breaks a rule or a reference which held before it.
-table Change | table_name: Str | rows: Str {
-  nothing    | "shops"         | shops
-  own_table  | "visits"        | visits + "2,north,Paris\n"
-  target     | "shops"         | "code,city\nnorth,Lille\nwest,Lille\n"
-}
-
-fn import_shops(db: Str) {
-  _ = output_of("import {db} shops", input: shops)
-  _ = output_of("import {db} visits", input: visits)
-}
-
-// The report of a profile that runs straight through, in a database of its own.
-fn report_from_scratch(change: Change) -> Text {
-  db = "fresh-{change.name}"
-  import_shops(db)
-  _ = output_of("import {db} {change.table_name}", input: change.rows)
-  _ = output_of("profile {db}")
-  output_of("report {db}")
 }
 
 // It may lack findings if it says so, but it can't have any others.
@@ -734,11 +406,6 @@ test "a profile stops if another program replaces a table under it" with scenari
     expect profile.wait_for_exit(10m) == 1 and profile.stderr().contains("db/tables/visits")
     expect scenarios.read_file_bytes("db/findings/visits") is none
   })
-}
-
-// As a user might, with cp.
-fn copy_file(from: Str, to: Str) {
-  scenarios.write_file(to, scenarios.read_file_bytes(from) else panic("it was saved"))
 }
 
 test "a table that's copied with its findings is still compared with the original" with scenarios {
@@ -813,65 +480,6 @@ test "whichever findings are put in a table's place, a profile ends with the rig
 
     _ = output_of("profile db")
     expect_model_report(stored, max_columns: 3, percent: 1)
-  })
-}
-
-table Concurrent | arguments: Str {
-  replace        | "import db people other.csv"
-  add            | "import db other other.csv"
-  drop           | "drop db people"
-  list           | "tables db"
-  profile        | "profile db --save-every 0s"
-}
-
-test "two commands at once act as if one ran after the other" (
-  first: Concurrent,
-  second: Concurrent,
-) with scenarios {
-  with_people(() => check_concurrent(first.arguments, second.arguments))
-}
-
-test "two commands at once take turns while one of them marks the database" with scenarios {
-  set_time_limit(120s)
-  (first, second) = (
-    each(Concurrent.replace, Concurrent.drop, Concurrent.list),
-    each(Concurrent.add, Concurrent.drop),
-  )
-  is_new = each(false, true)
-  with_dumps(() => {
-    if not is_new {
-      _ = output_of("import db people people.csv")
-      remove_mark()
-    }
-
-    check_concurrent(first.arguments, second.arguments)
-  })
-}
-
-const order_lines = """
-  order,line,customer,serial,unit price,currency
-  101,1,ann,,5,EUR
-  101,2,ann,S1,5,EUR
-  102,1,bo,,5,EUR
-  102,2,bob,S2,7,EUR
-  102,3,bob,,5,EUR
-  103,1,ann,S1,5,EUR
-  """
-
-const returned_lines = """
-  id,order,line,replaces
-  r1,101,2,
-  r2,101,3,r1
-  r3,,9,
-  r4,102,3,r3
-  r5,103,2,
-  """
-
-fn with_returns(scene: fn()) {
-  with_machine(() => {
-    expect output_of("import db lines", input: order_lines) == "lines: imported 6 rows\n"
-    expect output_of("import db returns", input: returned_lines) == "returns: imported 5 rows\n"
-    scene()
   })
 }
 
