@@ -10,6 +10,9 @@ test is_named_after {
   "billingcustomerid", "customers", "id" => true
   "first_order_line", "OrderLines", "id" => true
   "année_d'été", "étés", "id"            => true
+  "stat_id", "states", "id"              => true
+  "PRÉCOMMANDE_ID", "commandes", "id"    => true
+  "Élève_id", "élèves", "id"             => false
   "id", "customers", "id"                => false
   "customer_age", "customers", "id"      => false
   "quantity", "s", "id"                  => false
@@ -25,6 +28,11 @@ test "where names say nothing, the values decide whether a reference is likely" 
   expect fits(["1", "2", "1", "2"], 4)
   expect not fits(["1", "2", "1", "2"], 5)
   expect not fits(["1", "2", "3", "4"], 4)
+}
+
+test "a likely reference's repeats outnumber a tenth of its rows, rounded up" {
+  expect not fits("1 2 3 4 5 6 7 8 9 10 11 12 13 1 2".words().list(), 14)
+  expect fits("1 2 3 4 5 6 7 8 9 10 11 12 1 2 3".words().list(), 14)
 }
 
 test "a word that merely ends like a table's name isn't named after it" {

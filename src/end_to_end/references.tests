@@ -1,6 +1,6 @@
 // References between tables, in the report and the draft.
 import random
-import server/scenarios { run_command }
+import server/scenarios { CommandResult, run_command }
 import ../main { output_of, with_machine, work }
 import ../samples
 import ../tables { Table }
@@ -42,6 +42,96 @@ test "the report has references, and drops them when their target changes" with 
 
     _ = output_of("drop db customers")
     expect not run_command("report db").stdout.contains("customers")
+  })
+}
+
+// Two sales name a shop that doesn't exist, and two shops have the same code.
+fn with_profiled_sales(scene: fn()) {
+  shops = "code;city\nnorth;Lille\nsouth;Nice\neast;Lille\neast;Metz, FR\n"
+  sales = "id,shop,n\n1,north,1\n2,south,1\n3,west,2\n4,east,2\n\n"
+    + "5,north,1\n6,west,2\n7,south,1\n8,north,9\n"
+  with_machine(() => {
+    expect output_of("import db shops --separator semicolon", input: shops)
+      == "shops: imported 4 rows\n"
+    expect output_of("import db sales", input: sales) == "sales: imported 8 rows\n"
+    expect output_of("profile db --tolerance 25")
+      == work("sales", 15, "2 tables") + work("shops", 8, "2 tables")
+    scene()
+  })
+}
+
+test "a near reference comes before the other near misses, and one that only fits isn't drafted"
+    with scenarios {
+  with_profiled_sales(() => {
+    expect output_of("report db --rows 1") == """
+      Table sales: 8 rows
+        Combinations of up to 3 columns, tolerance 25%
+        Keys
+          (id) is a key
+        Near misses
+          shop refers to shops(code) with its 1 repeat, except in 2 rows
+            row 3 has no match for shop=west: id=3, shop=west, n=2
+            and 1 more
+          (shop) determines n, except in 1 row
+            row 8 differs from row 1, which has n=1: id=8, shop=north, n=9
+        Values that fit another column, perhaps by chance
+          n fits sales(id), except in 1 row
+            row 8 has no match for n=9: id=8, shop=north, n=9
+
+      Table shops: 4 rows
+        Combinations of up to 3 columns, tolerance 25%
+        Keys
+          (code, city) is a key, perhaps by chance: see the near miss "(code) is a key"
+        Near misses
+          (code) is a key, except in 1 row
+            row 4 repeats row 3: code=east, city="Metz, FR"
+          (city) is a key, except in 1 row
+            row 3 repeats row 1: code=east, city=Lille
+
+      """
+
+    expect output_of("rules db") == """
+      sales: (id) is a key
+      # sales: shop refers to shops(code)
+      # sales: (shop) determines n
+      # shops: (code) is a key
+      # shops: (city) is a key
+
+      """
+  })
+}
+
+test "a report keeps a table's other findings when a reference's target is replaced"
+    with scenarios {
+  with_profiled_sales(() => {
+    expect output_of("import db shops", input: "code,city\nwest,\n") == "shops: imported 1 row\n"
+    stdout = """
+      Table sales: 8 rows
+        Combinations of up to 3 columns, tolerance 25%
+        Keys
+          (id) is a key
+        Near misses
+          (shop) determines n, except in 1 row
+        Values that fit another column, perhaps by chance
+          n fits sales(id), except in 1 row
+        Unfinished: there may be more references. Run `keyscan profile`.
+
+      Table shops: 1 row
+        Unfinished: the table has changed since it was profiled. Run `keyscan profile`.
+
+      """
+
+    expect run_command("report db --rows 0") == CommandResult { exit_code: 3, stdout }
+    expect output_of("tables db") == """
+      sales: 8 rows
+        id: 8 different values, 0 missing
+        shop: 4 different values, 0 missing
+        n: 3 different values, 0 missing
+      shops: 1 row
+        code: 1 different value, 0 missing
+        city: 0 different values, 1 missing
+
+      """
   })
 }
 
