@@ -1,5 +1,5 @@
-// Drafts a list of rules from the saved findings, in the report's order. It leaves out whatever the
-// report says is perhaps by chance.
+// The `rules` command. It drafts a list of rules from the saved findings, in the report's order,
+// and leaves out whatever the report says is perhaps by chance.
 import ./database { Database, TableName }
 import ./matching
 import ./mending
@@ -11,7 +11,7 @@ import ./report
 import ./report_references
 import ./report_rules
 import ./rule_list { ListedRule }
-import ./rules { Rule }
+import ./table_rules { Rule }
 import ./search { Finding, Knowledge }
 import ./strays { Finder }
 import ./table_file { TableFile, Versions }
@@ -41,7 +41,7 @@ pub spec fn is_right(rule: ListedRule, tables: Fingerprints, versions: Versions)
 spec fn has_no_smaller_key(table: Table, columns: [Int]) -> Bool {
   opaque
   not optional_keys.is_any_among(table, columns) and every part: List<Int> {
-    if rules.is_smaller(part, columns) { not rules.holds(table, part, none) }
+    if table_rules.is_smaller(part, columns) { not table_rules.holds(table, part, none) }
   }
 }
 

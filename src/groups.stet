@@ -3,7 +3,7 @@
 part proofs/groups, proofs/agreement, proofs/excess
 
 import ./mending
-import ./rules { agree, clash }
+import ./table_rules { agree, clash }
 import ./tables { Column, Table }
 
 // `rows` has one group after another, each in order, and `ends` says where each one ends.

@@ -1,5 +1,5 @@
 // Defines how many rows break a rule, for the claims about near misses. None of this runs.
-import ./rules { clash }
+import ./table_rules { clash }
 import ./tables { Table }
 import ./tolerance { Tolerance, share }
 
@@ -53,14 +53,14 @@ pub proof fn that_many_will_do(table: Table, left: [Int], right: Int?) {
 }
 
 pub proof fn none_if_it_holds(table: Table, left: [Int], right: Int?) {
-  claim (fewest(table, left, right) == 0) == rules.holds(table, left, right)
+  claim (fewest(table, left, right) == 0) == table_rules.holds(table, left, right)
 }
 
 // Any two rows that agree in `fine` agree in `coarse`.
 pub spec fn refines(table: Table, fine: [Int], coarse: [Int]) -> Bool {
   every a in 0..table.row_count {
     every b in 0..table.row_count {
-      if rules.agree(table, fine, a, b) { rules.agree(table, coarse, a, b) }
+      if table_rules.agree(table, fine, a, b) { table_rules.agree(table, coarse, a, b) }
     }
   }
 }

@@ -2,7 +2,7 @@
 import ./groups { Groups, Scratch }
 import ./mending
 import ./references
-import ./rules { Rule }
+import ./table_rules { Rule }
 import ./tables { Column, Table }
 
 // `row` breaks a rule together with `kept`, which isn't an offender itself.
@@ -64,7 +64,7 @@ pub spec fn repeats_where_present(table: Table, columns: [Int]) -> [Int] {
 }
 
 spec fn is_repeat(table: Table, columns: [Int], row: Int) -> Bool {
-  any earlier in 0..row { rules.agree(table, columns, earlier, row) }
+  any earlier in 0..row { table_rules.agree(table, columns, earlier, row) }
 }
 
 // Rows that agree lack the same values, so leaving out those that lack any changes nothing for the
@@ -91,7 +91,7 @@ proof fn repeats_in_order(rows: [Int], table: Table, columns: [Int]) {
 spec fn is_offense(table: Table, rule: Rule, offender: Offender) -> Bool {
   0 <= offender.row < table.row_count
     and 0 <= offender.kept < table.row_count
-    and rules.clash(table, rule.left, rule.right, offender.row, offender.kept)
+    and table_rules.clash(table, rule.left, rule.right, offender.row, offender.kept)
 }
 
 fn in_order(offenders: [Offender]) -> List<Offender> {
@@ -127,7 +127,7 @@ fn in_group(group: [u32], table: Table, rule: Rule) -> List<Offender> {
     group.filter(row => row != kept)
   }
 
-  prove rows == group.filter(row => rules.clash(table, rule.left, rule.right, row, keeper))
+  prove rows == group.filter(row => table_rules.clash(table, rule.left, rule.right, row, keeper))
   rows.map(row => Offender { row, kept })
 }
 

@@ -6,7 +6,7 @@ import ./optional_keys
 import ./progress { Fingerprints, Progress, Settings }
 import ./report_references
 import ./report_rules
-import ./rules { Rule }
+import ./table_rules { Rule }
 import ./search
 import ./strays { Finder }
 import ./table_file { Versions }
@@ -28,7 +28,7 @@ pub spec fn all_hold(lines: [Text], table: Table, are_keys: Bool) -> Bool {
     (are_keys and report_rules.states_optional_key(line, table)) or any rule: Rule {
       report_rules.states(line, table, rule)
         and (rule.right is none) == are_keys
-        and rules.is_minimal_rule(table, rule)
+        and table_rules.is_minimal_rule(table, rule)
         and not (are_keys and optional_keys.is_any_among(table, rule.left))
     }
   }
@@ -40,7 +40,7 @@ pub spec fn omit_none(lines: [Text], table: Table, settings: Settings, are_keys:
   opaque
   every rule: Rule {
     if search.is_wanted(table, settings.tolerance, rule.left, rule.right)
-        and rules.holds(table, rule.left, rule.right)
+        and table_rules.holds(table, rule.left, rule.right)
         and rule.left.size <= settings.max_columns
         and (rule.right is none) == are_keys
         and not (are_keys and optional_keys.is_any_among(table, rule.left)) {
@@ -192,7 +192,7 @@ proof fn lines_are_right(
   prove every rule: Rule {
     if progress.is_search_finished(table.columns.size)
         and search.is_wanted(table, settings.tolerance, rule.left, rule.right)
-        and rules.holds(table, rule.left, rule.right)
+        and table_rules.holds(table, rule.left, rule.right)
         and rule.left.size <= settings.max_columns
         and not (rule.right is none and optional_keys.is_any_among(table, rule.left)) {
       any finding in findings { finding.rule == rule and finding.offender_count == 0 }

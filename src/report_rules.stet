@@ -2,7 +2,7 @@
 import ./display
 import ./offenders { Offender }
 import ./optional_keys
-import ./rules { Rule }
+import ./table_rules { Rule }
 import ./search { Finding, Knowledge }
 import ./tables { Column, Table }
 

@@ -1,6 +1,6 @@
 // Plans the search for a table's keys and dependencies. It goes through the combinations of columns
 // from the smallest up, so that what it has found tells it what it can skip.
-import ./rules { Rule }
+import ./table_rules { Rule }
 import ./scanner { Candidate, Scanner, Survivor, are_survivors }
 import ./tables { Table }
 import ./tolerance { Tolerance }
@@ -199,7 +199,7 @@ fn Knowledge.candidates(self, left: [Int], column_count: Size) -> List<Candidate
 // Every rule that's recorded as holding does hold, in every row, and has no spare column.
 pub spec fn is_sound(table: Table, findings: [Finding]) -> Bool {
   every finding in findings {
-    if finding.offender_count == 0 { rules.is_minimal_rule(table, finding.rule) }
+    if finding.offender_count == 0 { table_rules.is_minimal_rule(table, finding.rule) }
   }
 }
 
@@ -245,7 +245,7 @@ fn Search.record(edit self, table: Table, survivors: [Survivor], edit knowledge:
   claim if is_sound(table, old @findings) { is_sound(table, @findings) }
 
   holding = survivors.filter(each => each.offender_count == 0).map(each => each.right)
-  if not rules.confirm(table, @next, holding) {
+  if not table_rules.confirm(table, @next, holding) {
     panic("the search proposed a rule that doesn't hold, or that has a spare column")
   }
 
@@ -277,7 +277,7 @@ pub proof fn right_findings_hold(search: Search, table: Table, tolerance: Tolera
   claim every finding in search.findings { finding.is_exact(table) }
 
   prove every finding in search.findings {
-    if finding.offender_count == 0 { rules.is_minimal_rule(table, finding.rule) }
+    if finding.offender_count == 0 { table_rules.is_minimal_rule(table, finding.rule) }
   } by {
     wanted_rule_is_minimal(table, tolerance, finding.rule)
   }
@@ -295,7 +295,7 @@ pub proof fn no_rule_is_lost(
   require search.is_right(table, tolerance), search.is_finished(table.columns.size, max_columns)
   require is_combination(rule.left, table.columns.size), rule.left.size <= max_columns
   require is_outside(rule.right, rule.left, table.columns.size)
-  require rules.holds(table, rule.left, rule.right)
+  require table_rules.holds(table, rule.left, rule.right)
   claim any found in search.findings {
     found.offender_count == 0
       and is_within(found.rule.left, rule.left)

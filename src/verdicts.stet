@@ -5,7 +5,7 @@ import ./mending
 import ./offenders { Offender }
 import ./progress { Fingerprints }
 import ./rule_list { ListedRule }
-import ./rules { Rule }
+import ./table_rules { Rule }
 import ./table_file { Versions }
 import ./tables { Column, Table }
 
@@ -61,7 +61,7 @@ pub fn judge(listed: ListedRule, table: Table, targets: [Column]) -> Verdict {
 
   // Whoever declares a key that passed will have no row refused.
   claim if listed.kind is :key and result is :holds | :spare_column(_) {
-    rules.holds(table, listed.columns.map(name => table.index_of(name)), none)
+    table_rules.holds(table, listed.columns.map(name => table.index_of(name)), none)
   }
 
   left = listed.columns.map(name => table.position(name))
@@ -94,7 +94,7 @@ fn of_clashes(rule: Rule, take found: List<Offender>) -> Verdict {
 spec fn is_spare(table: Table, key: [Int], at: Int) -> Bool {
   require 0 <= at < key.size
 
-  key.size > 1 and rules.holds(table, key[..at] + key[at + 1..], none)
+  key.size > 1 and table_rules.holds(table, key[..at] + key[at + 1..], none)
 }
 
 // The place in a key of several columns of the last one that it can do without.
@@ -104,7 +104,7 @@ fn last_spare(table: Table, key: [Int]) -> Int? {
 
   if key.size < 2 { return none }
   for at in reverse 0..key.size {
-    if rules.check_every_row(table, key[..at] + key[at + 1..], [none]).has(none) { return at }
+    if table_rules.check_every_row(table, key[..at] + key[at + 1..], [none]).has(none) { return at }
   }
 
   none

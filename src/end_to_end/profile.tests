@@ -4,7 +4,7 @@ import io
 import server/scenarios { CommandResult, run_command }
 import ../database
 import ../main { copy_file, output_of, remove_mark, with_machine, work }
-import ../rules { Rule }
+import ../table_rules { Rule }
 import ../search { Finding }
 import ../tables { Table }
 import ./comparisons { expect_model_report }

@@ -62,7 +62,8 @@ spec fn adds_column(table: Table, done: [Int], added: Int, left: [Int]) -> Bool 
   every a in 0..table.row_count {
     every b in 0..table.row_count {
       agree(table, left, a, b)
-        == (agree(table, done, a, b) and rules.code(table, added, a) == rules.code(table, added, b))
+        == (agree(table, done, a, b)
+          and table_rules.code(table, added, a) == table_rules.code(table, added, b))
     }
   }
 }
@@ -138,7 +139,7 @@ proof fn parts_of_one_group(rows: [u32], table: Table, done: [Int], added: Int, 
     part = having(rows, column, code)
     is_within(part, rows)
       and is_group(part, table, left)
-      and every row in part { rules.code(table, added, row) == code }
+      and every row in part { table_rules.code(table, added, row) == code }
   } by {
     unfold having(rows, column, code)
   }

@@ -225,10 +225,12 @@ spec fn adds_survivors(
 proof fn wanted_rule_is_minimal(table: Table, tolerance: Tolerance, rule: Rule) {
   require is_wanted(table, tolerance, rule.left, rule.right),
     fewest(table, rule.left, rule.right) == 0
-  claim rules.is_minimal_rule(table, rule)
+  claim table_rules.is_minimal_rule(table, rule)
 
   prove every columns: List<Int> {
-    if rules.is_smaller(columns, rule.left) { not rules.holds(table, columns, rule.right) }
+    if table_rules.is_smaller(columns, rule.left) {
+      not table_rules.holds(table, columns, rule.right)
+    }
   } by {
     part = rule.left.filter(column => columns.has(column))
     combinations.a_part_is_smaller(part, rule.left)

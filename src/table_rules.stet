@@ -1,5 +1,6 @@
-// What it means for a key or a dependency to hold, and the check that has the last word on it. The
-// search can use any shortcut, since a rule is only recorded as holding once `confirm` agrees.
+// The rules within one table, which are its keys and dependencies: what it means for one to hold,
+// and the check that has the last word on it. The search can use any shortcut, since a rule is only
+// recorded as holding once `confirm` agrees.
 import ./tables { Table }
 
 // The columns in `left` determine the column `right`. With no `right`, they're a key. Columns are
