@@ -34,9 +34,9 @@ spec fn is_any_broken() -> Bool {
   any print_verdict(_, verdict, _, _) returned _ { verdict.offender_count() > 0 }
 }
 
-// Reads standard input if there's no `file`, and lists up to `max_rows` offending rows for each
+// Reads standard input if there's no `file`, and lists up to `rows_to_list` offending rows for each
 // rule. Returns the number of rules that are broken.
-pub fn check(folder: Path, file: Path?, max_rows: Size) -> Size {
+pub fn check(folder: Path, file: Path?, rows_to_list: Size) -> Size {
   claim never uses files except [files.read, io.lock]
   claim before Console.print(_) { read_list returned _ }
 
@@ -63,7 +63,7 @@ pub fn check(folder: Path, file: Path?, max_rows: Size) -> Size {
       invariant have_verdicts(run[..at]), every done in runs[..index] { have_verdicts(done) }
 
       verdict = verdicts.judge(rule, table, read_targets(db, list.tables, rule))
-      print_verdict(rule, verdict, table, max_rows)
+      print_verdict(rule, verdict, table, rows_to_list)
       if verdict.offender_count() > 0 { broken_count += 1 }
     }
   }
@@ -129,19 +129,19 @@ fn read_targets(db: Database, tables: Fingerprints, rule: ListedRule) -> List<Co
 }
 
 // No tolerance limits the offending rows, so each is printed as soon as it's worded.
-fn print_verdict(rule: ListedRule, verdict: Verdict, table: Table, max_rows: Size) {
+fn print_verdict(rule: ListedRule, verdict: Verdict, table: Table, rows_to_list: Size) {
   Console.print("{verdict.label()} {rule.line()}")
   match verdict {
     :holds | :spare_column(_) => {}
-    :clashing(broken, offenders) => for offender in offenders.first_items(max_rows) {
+    :clashing(broken, offenders) => for offender in offenders.first_items(rows_to_list) {
       Console.print("  {report_rules.offense(table, broken, offender)}")
     }
-    :unmatched(columns, rows) => for row in rows.first_items(max_rows) {
+    :unmatched(columns, rows) => for row in rows.first_items(rows_to_list) {
       Console.print("  {report_references.offense(table, columns, row)}")
     }
   }
 
-  if 0 < max_rows < verdict.offender_count() {
-    Console.print(display.and_more(verdict.offender_count() - max_rows))
+  if 0 < rows_to_list < verdict.offender_count() {
+    Console.print(display.and_more(verdict.offender_count() - rows_to_list))
   }
 }

@@ -224,6 +224,12 @@ fn list_tables(folder: Path) {
   }
 }
 
+// `report` and `check` have the same two options. Each declares them only because the comments are
+// its help, which differs.
+fn rows_to_list(rows: Size, all_rows: Bool) -> Size {
+  if all_rows { Size.largest() } else { rows }
+}
+
 fn run(command: Command) -> u8 {
   claim if succeeds and command is :report(_, _) {
     last report.print returned is_finished and result == if is_finished { 0 } else { 3 }
@@ -242,16 +248,15 @@ fn run(command: Command) -> u8 {
       settings = Settings { max_columns: options.max_columns, tolerance: options.tolerance }
       profiler.profile(db.path(), settings, options.save_every)
     }
-    :report(db, options) => {
-      max_rows = if options.all_rows { tables.max_rows } else { options.rows }
-      if not report.print(db.path(), max_rows) { return unfinished_exit_code }
+    :report(db, ReportOptions { rows, all_rows }) => {
+      if not report.print(db.path(), rows_to_list(rows, all_rows)) { return unfinished_exit_code }
     }
     :rules(db) => if not drafts.print(db.path()) {
       return io.report(unfinished_exit_code, "keyscan: the profile is unfinished")
     }
-    :check(db, file, options) => {
-      max_rows = if options.all_rows { tables.max_rows } else { options.rows }
-      if checker.check(db.path(), file?.path(), max_rows) > 0 { return broken_exit_code }
+    :check(db, file, CheckOptions { rows, all_rows }) => {
+      broken_count = checker.check(db.path(), file?.path(), rows_to_list(rows, all_rows))
+      if broken_count > 0 { return broken_exit_code }
     }
   }
 

@@ -49,9 +49,9 @@ pub spec fn omit_none(lines: [Text], table: Table, settings: Settings, are_keys:
   }
 }
 
-// Lists up to `max_rows` offending rows for each near miss. Returns whether every table's profile
-// is finished.
-pub fn print(folder: Path, max_rows: Size) -> Bool {
+// Lists up to `rows_to_list` offending rows for each near miss. Returns whether every table's
+// profile is finished.
+pub fn print(folder: Path, rows_to_list: Size) -> Bool {
   claim if succeeds and result {
     last Database.fingerprints returned listed and every name, _ in listed {
       any print_table(_, printed, given, _, _) returned true { printed == name and given == listed }
@@ -80,7 +80,9 @@ pub fn print(folder: Path, max_rows: Size) -> Bool {
     }
 
     if index > 0 { Console.print("") }
-    if not print_table(db, TableName(name), tables, max_rows, edit finder) { is_finished = false }
+    if not print_table(db, TableName(name), tables, rows_to_list, edit finder) {
+      is_finished = false
+    }
   }
 
   is_finished
@@ -91,7 +93,7 @@ fn print_table(
   db: Database,
   name: TableName,
   tables: Fingerprints,
-  max_rows: Size,
+  rows_to_list: Size,
   edit finder: Finder,
 ) -> Bool {
   claim if succeeds {
@@ -115,7 +117,7 @@ fn print_table(
     :outdated => "the table has changed since it was profiled"
     :damaged => "the saved findings are damaged"
     :current(progress) => {
-      print_findings(db, tables, table, progress, max_rows, edit finder)
+      print_findings(db, tables, table, progress, rows_to_list, edit finder)
       remaining_work(table, progress, tables) else return true
     }
   }
@@ -137,7 +139,7 @@ fn print_findings(
   tables: Fingerprints,
   table: Table,
   progress: Progress,
-  max_rows: Size,
+  rows_to_list: Size,
   edit finder: Finder,
 ) {
   max_columns = progress.settings.max_columns
@@ -156,11 +158,11 @@ fn print_findings(
   print_section(:keys, keys)
   print_section(:dependencies, dependencies)
 
-  references = report_references.lines(db, tables, table, progress, max_rows, edit finder)
+  references = report_references.lines(db, tables, table, progress, rows_to_list, edit finder)
   print_section(:references, references.likely)
   print_section(
     :near_misses,
-    references.nearly_likely + report_rules.near_misses(table, findings, max_rows),
+    references.nearly_likely + report_rules.near_misses(table, findings, rows_to_list),
   )
   print_section(:chance, references.possible(table) + references.nearly_possible)
 }

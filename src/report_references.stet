@@ -34,7 +34,7 @@ pub fn lines(
   tables: Fingerprints,
   table: Table,
   progress: Progress,
-  max_rows: Size,
+  rows_to_list: Size,
   edit finder: Finder,
 ) -> Lines {
   var lines = Lines { chance_targets: table.columns.map(_ => List<Text>()) }
@@ -51,7 +51,7 @@ pub fn lines(
         lines.add_holding(table, name, file, reference)
       } else {
         rows = finder.offending_rows(table, progress.fingerprint, file, reference)
-        lines.add_near_miss(table, name, file, reference, rows, max_rows)
+        lines.add_near_miss(table, name, file, reference, rows, rows_to_list)
       }
     }
   }
@@ -74,15 +74,17 @@ fn Lines.add_near_miss(
   file: TableFile,
   reference: Reference,
   rows: [Int],
-  max_rows: Size,
+  rows_to_list: Size,
 ) {
   likely = is_likely(table, name, file, reference, rows)
   said = statement(table, if likely { "refers to" } else { "fits" }, name, file, reference)
   edit section = if likely { @nearly_likely } else { @nearly_possible }
   section.push("{said}, except in {reference.offender_count.with_noun("row")}")
-  if max_rows == 0 { return }
+  if rows_to_list == 0 { return }
 
-  section.append(display.first_few(rows, max_rows, row => offense(table, [reference.column], row)))
+  section.append(
+    display.first_few(rows, rows_to_list, row => offense(table, [reference.column], row))
+  )
 }
 
 pub fn offense(table: Table, columns: [Int], row: Int) -> Text {

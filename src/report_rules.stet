@@ -116,16 +116,16 @@ fn gaps_in_key(table: Table, rule: Rule) -> Text {
   if gaps.is_empty() { "" } else { ", with a missing value in {names(table, gaps)}" }
 }
 
-pub fn near_misses(table: Table, findings: [Finding], max_rows: Size) -> List<Text> {
+pub fn near_misses(table: Table, findings: [Finding], rows_to_list: Size) -> List<Text> {
   var lines = List<Text>()
   for finding in findings {
-    if finding.offender_count > 0 { lines.append(near_miss_lines(table, finding, max_rows)) }
+    if finding.offender_count > 0 { lines.append(near_miss_lines(table, finding, rows_to_list)) }
   }
 
   lines
 }
 
-fn near_miss_lines(table: Table, finding: Finding, max_rows: Size) -> List<Text> {
+fn near_miss_lines(table: Table, finding: Finding, rows_to_list: Size) -> List<Text> {
   // If the saved count is right, the rows that are found now are as many.
   claim every offenders.of_rule(searched, broken) returned rows {
     searched == table
@@ -135,9 +135,9 @@ fn near_miss_lines(table: Table, finding: Finding, max_rows: Size) -> List<Text>
 
   Finding { rule, offender_count } = finding
   heading = "{statement(table, rule)}, except in {offender_count.with_noun("row")}"
-  if max_rows == 0 { return [heading] }
+  if rows_to_list == 0 { return [heading] }
   found = offenders.of_rule(table, rule)
-  [heading] + display.first_few(found, max_rows, each => offense(table, rule, each))
+  [heading] + display.first_few(found, rows_to_list, each => offense(table, rule, each))
 }
 
 fn statement(table: Table, rule: Rule) -> Text {
