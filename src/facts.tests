@@ -47,7 +47,7 @@ pub fn expected(tables: Map<Text, Table>, max_columns: Int, percent: Int) -> Lis
 
     for other, to in tables {
       for (column, target, count) in model.references(table, to, other == name, percent) {
-        rows = model.stray_rows(table, column, to, target)
+        rows = model.unmatched_in_column(table, column, to, target)
         facts.append(with_rows("{name}: c{column} fits {other}(c{target})", count, rows))
       }
     }

@@ -7,12 +7,12 @@ data Labels { of_rows: List<u32?>, of_targets: List<u32> }
 
 // The rows that have a value in each of `columns`, and that no one row of `targets` matches in them
 // all, in order.
-pub spec fn stray_rows(table: Table, columns: [Int], targets: [Column]) -> [Int] {
+pub spec fn unmatched_rows(table: Table, columns: [Int], targets: [Column]) -> [Int] {
   opaque
-  range_list(0, table.row_count).filter(row => is_stray(table, columns, targets, row))
+  range_list(0, table.row_count).filter(row => is_unmatched(table, columns, targets, row))
 }
 
-spec fn is_stray(table: Table, columns: [Int], targets: [Column], row: Int) -> Bool {
+spec fn is_unmatched(table: Table, columns: [Int], targets: [Column], row: Int) -> Bool {
   table.is_present(columns, row)
     and not any other: Int { matches(table, columns, targets, row, other) }
 }
@@ -25,9 +25,9 @@ spec fn matches(table: Table, columns: [Int], targets: [Column], row: Int, other
   }
 }
 
-pub fn unmatched_rows(table: Table, columns: [Int], targets: [Column]) -> List<Int> {
+pub fn find_unmatched_rows(table: Table, columns: [Int], targets: [Column]) -> List<Int> {
   require columns.size == targets.size, not targets.is_empty()
-  claim result == stray_rows(table, columns, targets)
+  claim result == unmatched_rows(table, columns, targets)
 
   var labels = Labels {
     of_rows: List.filled(table.row_count, some(u32(0))),
@@ -52,7 +52,7 @@ pub fn unmatched_rows(table: Table, columns: [Int], targets: [Column]) -> List<I
 
   var rows = List<Int>()
   for row in 0..table.row_count {
-    invariant rows == range_list(0, row).filter(each => is_stray(table, columns, targets, each))
+    invariant rows == range_list(0, row).filter(each => is_unmatched(table, columns, targets, each))
 
     if labels.of_rows[row] is none and table.has_values(columns, row) { rows.push(row) }
   }

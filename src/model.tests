@@ -108,7 +108,7 @@ pub fn offending_rows(table: Table, left: [Int], right: Int?) -> List<Int> {
   found.sorted()
 }
 
-pub fn stray_rows(from: Table, column: Int, to: Table, target: Int) -> List<Int> {
+pub fn unmatched_in_column(from: Table, column: Int, to: Table, target: Int) -> List<Int> {
   targets = present_cells(to, target)
   all_rows(from)
     .filter(row => cells(from, [column], row)[0] is some(value) and not targets.has(value))

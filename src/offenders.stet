@@ -159,9 +159,9 @@ fn first_with_commonest_code(group: [u32], column: Column) -> u32 {
 
 // The rows whose value in `column` isn't in `target`, in order.
 pub fn of_reference(column: Column, target: Column) -> List<Int> {
-  claim result == references.stray_rows(column, target)
+  claim result == references.unmatched_rows(column, target)
 
-  strays = references.find_strays(column.values, target.values, limit: column.values.size)
+  strays = references.find_stray_values(column.values, target.values, limit: column.values.size)
     else panic("there can't be more strays than values")
 
   var is_stray = List.filled(column.code_count(), false), rows = List<Int>()

@@ -1,4 +1,7 @@
 // Finds the columns whose values all appear in another column, by merging sorted value lists.
+//
+// A value that the target lacks is a stray, and a row that has one is unmatched. A profile only
+// counts those rows. column_matching.stet and row_matching.stet find them.
 import ./table_file { TableFile, Versions, reads_agree }
 import ./tables { Column, Table }
 import ./tolerance { Tolerance, allowance, share }
@@ -11,7 +14,7 @@ pub type Target { column: Int, values: List<Text> }
   claim tables.is_ascending(@values)
 
 // The rows of `column` that have a value which no row of `target` has.
-pub spec fn stray_rows(column: Column, target: Column) -> [Int] {
+pub spec fn unmatched_rows(column: Column, target: Column) -> [Int] {
   opaque
   range_list(0, column.codes.size)
     .filter(row => column.text_at(row) is some(value) and not target.has_cell(value))
@@ -27,14 +30,14 @@ spec fn is_target(column: Column, tolerance: Tolerance) -> Bool {
 spec fn refers_to(column: Column, target: Column, tolerance: Tolerance) -> Bool {
   not column.values.is_empty()
     and is_target(target, tolerance)
-    and stray_rows(column, target).size <= share(tolerance, column.present_count())
+    and unmatched_rows(column, target).size <= share(tolerance, column.present_count())
 }
 
 // The reference names two columns, and has the exact number of rows that break it.
 pub spec fn Reference.is_exact(self, from: Table, to: Table) -> Bool {
   0 <= @column < from.columns.size
     and 0 <= @target_column < to.columns.size
-    and @offender_count == stray_rows(from.columns[@column], to.columns[@target_column]).size
+    and @offender_count == unmatched_rows(from.columns[@column], to.columns[@target_column]).size
 }
 
 // `found` has every reference from one table to the other that holds or nearly holds, and no
@@ -215,7 +218,9 @@ spec fn is_counted(
     and found.offender_count <= source.limit
     and any target in targets {
       target.column == found.target_column
-        and if source.counts(column) { found.offender_count == stray_count(column, target.values) }
+        and if source.counts(column) {
+          found.offender_count == unmatched_count(column, target.values)
+        }
     }
 }
 
@@ -233,7 +238,7 @@ spec fn is_settled(
     links(found, at, target.column)
       or column.values.is_empty()
       or is_same_table and at == target.column
-      or stray_count(column, target.values) > source.limit
+      or unmatched_count(column, target.values) > source.limit
   }
 }
 
@@ -241,18 +246,18 @@ pub spec fn is_stray_code(column: Column, targets: [Text], code: Int) -> Bool {
   1 <= code <= column.values.size and not targets.has(column.values[code - 1])
 }
 
-spec fn stray_count(column: Column, targets: [Text]) -> Int {
+spec fn unmatched_count(column: Column, targets: [Text]) -> Int {
   opaque
   column.codes.count(code => is_stray_code(column, targets, code))
 }
 
 // Comparing the lists of values finds the same rows as comparing every cell with every cell.
-pub proof fn strays_by_code(column: Column, target: Column) {
-  about stray_rows(column, target)
+pub proof fn unmatched_rows_by_code(column: Column, target: Column) {
+  about unmatched_rows(column, target)
   spec rows = range_list(0, column.codes.size)
-  claim stray_rows(column, target)
+  claim unmatched_rows(column, target)
     == rows.filter(row => is_stray_code(column, target.values, column.codes[row]))
-  claim stray_rows(column, target).size == stray_count(column, target.values)
+  claim unmatched_rows(column, target).size == unmatched_count(column, target.values)
 
   tables.values_are_the_cells(target)
 }
@@ -263,9 +268,9 @@ fn count_offenders(column: Column, source: Source, targets: [Text]) -> Size? {
   claim if result is some(count) { count <= source.limit }
   claim if source.counts(column) {
     if result is some(count) {
-      count == stray_count(column, targets)
+      count == unmatched_count(column, targets)
     } else {
-      stray_count(column, targets) > source.limit
+      unmatched_count(column, targets) > source.limit
     }
   }
 
@@ -275,7 +280,7 @@ fn count_offenders(column: Column, source: Source, targets: [Text]) -> Size? {
   // If the target has too few values, there's no need to look at them.
   if column.values.size - targets.size > source.limit { return none }
 
-  strays = try find_strays(column.values, targets, source.limit)
+  strays = try find_stray_values(column.values, targets, source.limit)
   count = strays.sum(at => Int(source.uses[at]))
   if count <= source.limit { count } else { none }
 }
@@ -296,8 +301,8 @@ proof fn strays_add_up(column: Column, source: Source, targets: [Text]) {
   require source.counts(column)
 
   spec strays = stray_positions(column.values, targets)
-  claim stray_count(column, targets) == strays.sum(at => Int(source.uses[at]))
-  claim stray_count(column, targets) >= strays.size
+  claim unmatched_count(column, targets) == strays.sum(at => Int(source.uses[at]))
+  claim unmatched_count(column, targets) >= strays.size
 
   uses_add_up(column.codes, strays)
   prove every code in column.codes {
@@ -308,7 +313,7 @@ proof fn strays_add_up(column: Column, source: Source, targets: [Text]) {
     }
   }
 
-  unfold stray_count(column, targets)
+  unfold unmatched_count(column, targets)
 }
 
 proof fn uses_add_up(codes: [u32], positions: [Int]) {
@@ -320,7 +325,7 @@ proof fn uses_add_up(codes: [u32], positions: [Int]) {
 
 // Merges two sorted lists, and returns the positions of the values that aren't among the targets.
 // Stops and returns none as soon as there are more than `limit`.
-pub fn find_strays(values: [Text], targets: [Text], limit: Size) -> List<Size>? {
+pub fn find_stray_values(values: [Text], targets: [Text], limit: Size) -> List<Size>? {
   proved require tables.is_ascending(values), tables.is_ascending(targets)
   claim if result is some(strays) {
     strays == stray_positions(values, targets)

@@ -46,9 +46,9 @@ test "the strays are the values that the targets lack" (some_values: Set<u8>, ot
   values = some_values.keys().map(n => "{n}").sorted()
   targets = List.filled_by(256, n => u8(n)).filter(n => not others.has(n)).map(n => "{n}").sorted()
   expected = values.filter(value => not targets.has(value))
-  expect find_strays(values, targets, expected.size) is some(strays)
+  expect find_stray_values(values, targets, expected.size) is some(strays)
     and strays.map(at => values[at]) == expected
   if expected.size > 0 {
-    expect find_strays(values, targets, expected.size - 1) is none
+    expect find_stray_values(values, targets, expected.size - 1) is none
   }
 }

@@ -4,7 +4,7 @@
 import bitset { BitSet }
 import ./envelope { Digest }
 import ./offenders
-import ./references { Reference, stray_rows }
+import ./references { Reference, unmatched_rows }
 import ./table_file { TableFile, Versions, reads_agree }
 import ./tables { Column, Table }
 
@@ -16,14 +16,14 @@ const plain_comparisons = 3
 data Place { fingerprint: Digest, column: Int }
 
 // The numbers of a column's values, and the rows that have each.
-type Source { numbers: BitSet, rows: Map<Size, List<Size>> }
+type NumberedColumn { numbers: BitSet, rows: Map<Size, List<Size>> }
 
-// A value's number is its position in `values`. `sources` has the columns of one table at a time.
+// A value's number is its position in `values`. `referring` has the columns of one table at a time.
 pub type Finder {
   values: Set<Text> = Set(),
   comparisons: Map<Place, Int> = Map(),
   targets: Map<Place, BitSet> = Map(),
-  sources: Map<Place, Source> = Map(),
+  referring: Map<Place, NumberedColumn> = Map(),
 }
 
 pub spec fn Finder.is_right(self, versions: Versions) -> Bool {
@@ -31,8 +31,8 @@ pub spec fn Finder.is_right(self, versions: Versions) -> Bool {
   (every place, target in @targets {
     place.column_in(versions) is some(column) and is_set_of(target, column, @values.keys())
   })
-    and every place, source in @sources {
-      place.column_in(versions) is some(column) and source.is_of(column, @values.keys())
+    and every place, numbered in @referring {
+      place.column_in(versions) is some(column) and numbered.is_of(column, @values.keys())
     }
 }
 
@@ -60,7 +60,8 @@ pub spec fn are_the_offenders(
   opaque
   if versions.get(file.fingerprint) is some(to) and reference.is_exact(table, to) {
     rows.size == reference.offender_count
-      and rows == stray_rows(table.columns[reference.column], to.columns[reference.target_column])
+      and rows
+        == unmatched_rows(table.columns[reference.column], to.columns[reference.target_column])
   }
 }
 
@@ -97,8 +98,8 @@ pub fn Finder.offending_rows(
     @add_target(to, target)
   }
 
-  if not @sources.has(from) { @add_source(from, column) }
-  @sources[from].rows_outside(@targets[to])
+  if not @referring.has(from) { @add_referring(from, column) }
+  @referring[from].rows_outside(@targets[to])
 }
 
 fn Finder.add_target(edit self, place: Place, column: Column) {
@@ -109,13 +110,13 @@ fn Finder.add_target(edit self, place: Place, column: Column) {
   @targets[place] = BitSet.of(@number(column))
 }
 
-fn Finder.add_source(edit self, place: Place, column: Column) {
+fn Finder.add_referring(edit self, place: Place, column: Column) {
   claim every versions: Versions {
     if (old self).is_right(versions) and place.column_in(versions) == column { @is_right(versions) }
   }
 
-  @sources.retain((other, _) => other.fingerprint == place.fingerprint)
-  @sources[place] = Source(column, @number(column))
+  @referring.retain((other, _) => other.fingerprint == place.fingerprint)
+  @referring[place] = NumberedColumn(column, @number(column))
 }
 
 spec fn are_numbers_of(numbers: [Size], column: Column, values: [Text]) -> Bool {
@@ -152,11 +153,11 @@ spec fn is_set_of(set: BitSet, column: Column, values: [Text]) -> Bool {
   }
 }
 
-spec fn Source.has_row(self, number: Size, row: Size) -> Bool {
+spec fn NumberedColumn.has_row(self, number: Size, row: Size) -> Bool {
   @rows.get(number) is some(rows) and rows.has(row)
 }
 
-spec fn Source.is_of(self, column: Column, values: [Text]) -> Bool {
+spec fn NumberedColumn.is_of(self, column: Column, values: [Text]) -> Bool {
   opaque
   is_set_of(@numbers, column, values) and every number: Size {
     every row: Size {
@@ -174,43 +175,43 @@ proof fn more_values_change_nothing(values: [Text], more: [Text]) {
   }
 
   claim every column: Column {
-    every source: Source {
-      if source.is_of(column, values) { source.is_of(column, more) }
+    every numbered: NumberedColumn {
+      if numbered.is_of(column, values) { numbered.is_of(column, more) }
     }
   }
 }
 
-fn Source.new(column: Column, numbers: [Size]) -> Source {
+fn NumberedColumn.new(column: Column, numbers: [Size]) -> NumberedColumn {
   claim every values: Set<Text> {
     if are_numbers_of(numbers, column, values.keys()) { result.is_of(column, values.keys()) }
   }
 
-  var source = Source { numbers: BitSet.of(numbers), rows: Map() }
+  var numbered = NumberedColumn { numbers: BitSet.of(numbers), rows: Map() }
   for row, code in column.codes {
     invariant every number: Size {
       every each: Size {
-        source.has_row(number, each)
+        numbered.has_row(number, each)
           == (each < row and numbers.get(column.code_at(each) - 1) == number)
       }
     }
 
-    if code != tables.missing { source.rows.get_or_insert(numbers[code - 1], []).push(row) }
+    if code != tables.missing { numbered.rows.get_or_insert(numbers[code - 1], []).push(row) }
   }
 
-  source
+  numbered
 }
 
-fn Source.rows_outside(self, target: BitSet) -> List<Int> {
+fn NumberedColumn.rows_outside(self, target: BitSet) -> List<Int> {
   claim every values: Set<Text> {
     every from: Column {
       every to: Column {
         if @is_of(from, values.keys()) and is_set_of(target, to, values.keys()) {
-          result == stray_rows(from, to)
+          result == unmatched_rows(from, to)
         }
       }
     }
   } by {
-    outside_rows_are_strays(result, self, target, from, to, values.keys())
+    outside_rows_are_unmatched(result, self, target, from, to, values.keys())
   }
 
   var outside = copy @numbers, found = BitSet.new()
@@ -235,7 +236,7 @@ fn Source.rows_outside(self, target: BitSet) -> List<Int> {
   found.list().map(row => Int(row))
 }
 
-spec fn Source.are_outside(self, rows: [Int], target: BitSet) -> Bool {
+spec fn NumberedColumn.are_outside(self, rows: [Int], target: BitSet) -> Bool {
   rows.strictly_sorted((a, b) => a < b)
     and (every row in rows { Size.of(row) is not none })
     and every row: Size {
@@ -245,18 +246,18 @@ spec fn Source.are_outside(self, rows: [Int], target: BitSet) -> Bool {
     }
 }
 
-proof fn outside_rows_are_strays(
+proof fn outside_rows_are_unmatched(
   rows: [Int],
-  source: Source,
+  numbered: NumberedColumn,
   target: BitSet,
   from: Column,
   to: Column,
   values: [Text],
 ) {
-  require source.is_of(from, values),
+  require numbered.is_of(from, values),
     is_set_of(target, to, values),
-    source.are_outside(rows, target)
-  claim rows == stray_rows(from, to)
+    numbered.are_outside(rows, target)
+  claim rows == unmatched_rows(from, to)
 
   tables.values_are_the_cells(to)
   all_rows = range_list(0, from.codes.size)
@@ -265,6 +266,6 @@ proof fn outside_rows_are_strays(
   }
 
   prove every row in rows { all_rows.get(row) == row }
-  strays = all_rows.filter(row => from.text_at(row) is some(value) and not to.has_cell(value))
-  same_members_sorted(rows, strays, (a, b) => a < b)
+  unmatched = all_rows.filter(row => from.text_at(row) is some(value) and not to.has_cell(value))
+  same_members_sorted(rows, unmatched, (a, b) => a < b)
 }

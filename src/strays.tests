@@ -21,7 +21,7 @@ test "a Finder agrees with looking up each cell, however often a target comes up
     for other, to in stored {
       for column in 0..from.columns.size {
         for target_column in 0..to.columns.size {
-          expected = model.stray_rows(from, column, to, target_column)
+          expected = model.unmatched_in_column(from, column, to, target_column)
           reference = Reference { column, target_column, offender_count: expected.size }
           expect finder.offending_rows(from, files[at].fingerprint, files[other], reference)
             == expected
@@ -29,6 +29,6 @@ test "a Finder agrees with looking up each cell, however often a target comes up
       }
     }
 
-    expect finder.sources.size == from.columns.size
+    expect finder.referring.size == from.columns.size
   }
 }

@@ -50,7 +50,7 @@ pub spec fn exact_count(listed: ListedRule, table: Table, targets: [Column]) -> 
     :key => mending.fewest(table, left, none)
     :unique_where_present => offenders.repeats_where_present(table, left).size
     :determines(right) => mending.fewest(table, left, table.index_of(right))
-    :refers_to(_, _) => matching.stray_rows(table, left, targets).size
+    :refers_to(_, _) => matching.unmatched_rows(table, left, targets).size
   }
 }
 
@@ -81,7 +81,7 @@ pub fn judge(listed: ListedRule, table: Table, targets: [Column]) -> Verdict {
       of_clashes(dependency, offenders.of_rule(table, dependency))
     }
     :refers_to(_, _) => {
-      rows = matching.unmatched_rows(table, left, targets)
+      rows = matching.find_unmatched_rows(table, left, targets)
       if rows.is_empty() { :holds } else { :unmatched(left, rows) }
     }
   }
