@@ -1,7 +1,7 @@
 // The `rules` command. It drafts a list of rules from the saved findings, in the report's order,
 // and leaves out whatever the report says is perhaps by chance.
+import ./column_matching { Finder }
 import ./database { Database, TableName }
-import ./matching
 import ./mending
 import ./offenders
 import ./optional_keys
@@ -11,10 +11,9 @@ import ./report
 import ./report_references
 import ./report_rules
 import ./rule_list { ListedRule }
-import ./table_rules { Rule }
 import ./search { Finding, Knowledge }
-import ./strays { Finder }
 import ./table_file { TableFile, Versions }
+import ./table_rules { Rule }
 import ./tables { Table }
 import ./verdicts
 

@@ -5,6 +5,7 @@ import io
 import streams
 import system
 import ./checker
+import ./column_matching
 import ./database { TableName }
 import ./display
 import ./drafts
@@ -14,7 +15,6 @@ import ./progress { MaxColumns, Settings }
 import ./report
 import ./report_references
 import ./report_rules
-import ./strays
 import ./table_file { Versions }
 import ./tables { Table }
 import ./tolerance { Tolerance }
@@ -83,13 +83,13 @@ claim before report_references.Lines.add_near_miss(_, table, _, file, reference,
     and report_references.is_exact_now(reference, table, file)
     and every versions: Versions {
       if table_file.reads_agree(versions) {
-        strays.are_the_offenders(rows, table, file, reference, versions)
+        column_matching.are_the_offenders(rows, table, file, reference, versions)
       }
     }
 }
 
 // What a report or a draft remembers of the tables is true whenever it's used.
-claim before strays.Finder.offending_rows(finder, table, fingerprint, _, _) {
+claim before column_matching.Finder.offending_rows(finder, table, fingerprint, _, _) {
   every versions: Versions {
     if table_file.reads_agree(versions) {
       finder.is_right(versions) and versions.get(fingerprint) == table

@@ -1,7 +1,7 @@
-// Finds the rows that keep a near miss from holding. A profile only saves how many there are.
+// Finds the rows that break a key or a dependency, for a report's near misses and for `check`. A
+// profile only saves how many there are.
 import ./groups { Groups, Scratch }
 import ./mending
-import ./references
 import ./table_rules { Rule }
 import ./tables { Column, Table }
 
@@ -155,38 +155,4 @@ fn first_with_commonest_code(group: [u32], column: Column) -> u32 {
   }
 
   group[best]
-}
-
-// The rows whose value in `column` isn't in `target`, in order.
-pub fn of_reference(column: Column, target: Column) -> List<Int> {
-  claim result == references.unmatched_rows(column, target)
-
-  strays = references.find_stray_values(column.values, target.values, limit: column.values.size)
-    else panic("there can't be more strays than values")
-
-  var is_stray = List.filled(column.code_count(), false), rows = List<Int>()
-  for done, at in strays {
-    invariant every code, is_marked in is_stray {
-      is_marked == any each in strays[..done] { each + 1 == code }
-    }
-
-    is_stray[at + 1] = true
-  }
-
-  prove every code, is_marked in is_stray {
-    is_marked == references.is_stray_code(column, target.values, code)
-  } by {
-    if code > 0 {
-      prove range_list(0, column.values.size)[code - 1] == code - 1
-    }
-  }
-
-  for row, code in column.codes {
-    invariant rows == range_list(0, row)
-      .filter(each => references.is_stray_code(column, target.values, column.codes[each]))
-
-    if is_stray[code] { rows.push(row) }
-  }
-
-  rows
 }

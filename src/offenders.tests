@@ -40,15 +40,3 @@ test "each offender breaks the rule, and the rule holds without them" (
     }
   }
 }
-
-test "a reference's offenders are the rows whose value the target lacks" (
-  seed: Int,
-  row_count: RowCount,
-) {
-  table = random_table(seed, row_count)
-  (column, target) = (table.columns[0], table.columns[1])
-  expected = List
-    .filled_by(row_count, row => row)
-    .filter(row => column.cell(row) is some(value) and not target.values.has(value))
-  expect of_reference(column, target) == expected
-}

@@ -1,4 +1,5 @@
 // Prints the saved findings. It never searches, so it can run beside a profile, or after a kill.
+import ./column_matching { Finder }
 import ./database { Database, TableName }
 import ./display
 import ./mending
@@ -6,10 +7,9 @@ import ./optional_keys
 import ./progress { Fingerprints, Progress, Settings }
 import ./report_references
 import ./report_rules
-import ./table_rules { Rule }
 import ./search
-import ./strays { Finder }
 import ./table_file { Versions }
+import ./table_rules { Rule }
 import ./tables { Table }
 
 pub table Section | title: Str {

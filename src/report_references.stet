@@ -1,10 +1,10 @@
 // The report's lines about references.
+import ./column_matching { Finder }
 import ./database { Database, TableName }
 import ./display
 import ./likelihood { TargetFacts }
 import ./progress { Fingerprints, Progress, is_disk_faithful }
 import ./references { Reference }
-import ./strays { Finder }
 import ./table_file { TableFile, Versions }
 import ./tables { Table }
 

@@ -2,8 +2,8 @@
 import ./display
 import ./offenders { Offender }
 import ./optional_keys
-import ./table_rules { Rule }
 import ./search { Finding, Knowledge }
+import ./table_rules { Rule }
 import ./tables { Column, Table }
 
 // The line begins with the words for this rule.

@@ -1,7 +1,7 @@
 // Plans the search for a table's keys and dependencies. It goes through the combinations of columns
 // from the smallest up, so that what it has found tells it what it can skip.
-import ./table_rules { Rule }
 import ./scanner { Candidate, Scanner, Survivor, are_survivors }
+import ./table_rules { Rule }
 import ./tables { Table }
 import ./tolerance { Tolerance }
 

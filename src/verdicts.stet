@@ -1,12 +1,12 @@
 // Decides whether a table's rows break a listed rule.
 import ./display
-import ./matching
 import ./mending
 import ./offenders { Offender }
 import ./progress { Fingerprints }
+import ./row_matching
 import ./rule_list { ListedRule }
-import ./table_rules { Rule }
 import ./table_file { Versions }
+import ./table_rules { Rule }
 import ./tables { Column, Table }
 
 pub type Verdict =
@@ -50,7 +50,7 @@ pub spec fn exact_count(listed: ListedRule, table: Table, targets: [Column]) -> 
     :key => mending.fewest(table, left, none)
     :unique_where_present => offenders.repeats_where_present(table, left).size
     :determines(right) => mending.fewest(table, left, table.index_of(right))
-    :refers_to(_, _) => matching.unmatched_rows(table, left, targets).size
+    :refers_to(_, _) => row_matching.unmatched_rows(table, left, targets).size
   }
 }
 
@@ -81,7 +81,7 @@ pub fn judge(listed: ListedRule, table: Table, targets: [Column]) -> Verdict {
       of_clashes(dependency, offenders.of_rule(table, dependency))
     }
     :refers_to(_, _) => {
-      rows = matching.find_unmatched_rows(table, left, targets)
+      rows = row_matching.find_unmatched_rows(table, left, targets)
       if rows.is_empty() { :holds } else { :unmatched(left, rows) }
     }
   }

@@ -4,8 +4,8 @@ import io
 import server/scenarios { CommandResult, run_command }
 import ../database
 import ../main { copy_file, output_of, remove_mark, with_machine, work }
-import ../table_rules { Rule }
 import ../search { Finding }
+import ../table_rules { Rule }
 import ../tables { Table }
 import ./comparisons { expect_model_report }
 import ./fixtures { Change, import_random, import_shops, report_from_scratch, with_people }

@@ -1,4 +1,6 @@
-// Matches rows with those of a target table, in several pairs of columns at once.
+// Finds the unmatched rows of a reference in a list, for `check`. That may pair several columns, so
+// it matches whole rows. For the many references of one column in a report or a draft,
+// column_matching.stet is quicker.
 import ./references
 import ./tables { Column, Table }
 

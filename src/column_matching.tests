@@ -4,6 +4,18 @@ import ./samples { RowCount, random_table }
 
 with Fs, Disk, FileInfo, FileControl = FakeDisk.new()
 
+test "a reference's offenders are the rows whose value the target lacks" (
+  seed: Int,
+  row_count: RowCount,
+) {
+  table = random_table(seed, row_count)
+  (column, target) = (table.columns[0], table.columns[1])
+  expected = List
+    .filled_by(row_count, row => row)
+    .filter(row => column.cell(row) is some(value) and not target.values.has(value))
+  expect find_by_merging(column, target) == expected
+}
+
 test "a Finder agrees with looking up each cell, however often a target comes up" (
   seed: u32,
   row_count: RowCount,

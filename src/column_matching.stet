@@ -1,15 +1,17 @@
-// Finds the rows that break references, for one report or draft. Where ids have gaps, every table
-// nearly fits every other, and there's no time to read and compare the two columns for each pair.
-// So the values of a target that keeps coming up are numbered, and compared as sets of bits.
+// Finds the unmatched rows of the references that a profile found, for a report or a draft. Each
+// of those has one column, but there may be very many. `check` uses row_matching.stet instead.
+//
+// Where ids have gaps, every table nearly fits every other, and there's no time to read and merge
+// the two columns for each pair. So the values of a target that keeps coming up are numbered, and
+// compared as sets of bits.
 import bitset { BitSet }
 import ./envelope { Digest }
-import ./offenders
 import ./references { Reference, unmatched_rows }
 import ./table_file { TableFile, Versions, reads_agree }
 import ./tables { Column, Table }
 
-// Numbering takes longer than a plain comparison, and more memory, so a target gets this many of
-// those first.
+// Numbering takes longer than a plain comparison by `find_by_merging`, and more memory, so a target
+// gets this many of those first.
 const plain_comparisons = 3
 
 // A column of the table that has this fingerprint.
@@ -94,12 +96,46 @@ pub fn Finder.offending_rows(
   if not @targets.has(to) {
     target = file.read_column(to.column)
     @comparisons.increment(to)
-    if @comparisons[to] <= plain_comparisons { return offenders.of_reference(column, target) }
+    if @comparisons[to] <= plain_comparisons { return find_by_merging(column, target) }
     @add_target(to, target)
   }
 
   if not @referring.has(from) { @add_referring(from, column) }
   @referring[from].rows_outside(@targets[to])
+}
+
+// The rows whose value in `column` isn't in `target`, in order.
+fn find_by_merging(column: Column, target: Column) -> List<Int> {
+  claim result == unmatched_rows(column, target)
+
+  strays = references.find_stray_values(column.values, target.values, limit: column.values.size)
+    else panic("there can't be more strays than values")
+
+  var is_stray = List.filled(column.code_count(), false), rows = List<Int>()
+  for done, at in strays {
+    invariant every code, is_marked in is_stray {
+      is_marked == any each in strays[..done] { each + 1 == code }
+    }
+
+    is_stray[at + 1] = true
+  }
+
+  prove every code, is_marked in is_stray {
+    is_marked == references.is_stray_code(column, target.values, code)
+  } by {
+    if code > 0 {
+      prove range_list(0, column.values.size)[code - 1] == code - 1
+    }
+  }
+
+  for row, code in column.codes {
+    invariant rows == range_list(0, row)
+      .filter(each => references.is_stray_code(column, target.values, column.codes[each]))
+
+    if is_stray[code] { rows.push(row) }
+  }
+
+  rows
 }
 
 fn Finder.add_target(edit self, place: Place, column: Column) {
