@@ -38,13 +38,9 @@ pub spec fn Finder.is_right(self, versions: Versions) -> Bool {
     }
 }
 
-// It's still right if it was at first, having been used for the table that has this fingerprint.
-pub spec fn Finder.stays_right(self, first: Finder, table: Table, fingerprint: Digest) -> Bool {
-  every versions: Versions {
-    if reads_agree(versions) and first.is_right(versions) and versions.get(fingerprint) == table {
-      @is_right(versions)
-    }
-  }
+// It's still right if it was at first.
+pub spec fn Finder.stays_right(self, first: Finder, versions: Versions) -> Bool {
+  if reads_agree(versions) and first.is_right(versions) { @is_right(versions) }
 }
 
 spec fn Place.column_in(self, versions: Versions) -> Column? {

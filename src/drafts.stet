@@ -86,9 +86,7 @@ fn print_plain(rule: ListedRule) {
 fn of_table(db: Database, name: TableName, tables: Fingerprints, edit finder: Finder) -> Draft? {
   claim if succeeds and result is some(draft) { are_right(draft.holding, tables) }
   claim every versions: Versions {
-    if succeeds and table_file.reads_agree(versions) and (old finder).is_right(versions) {
-      finder.is_right(versions)
-    }
+    if succeeds { finder.stays_right(old finder, versions) }
   }
 
   table = db.open_unchanged(name, tables).read_table()
@@ -194,13 +192,17 @@ fn of_references(
 
   var draft = Draft {}
   for target in found.links.keys().sorted() {
-    invariant finder.stays_right(old finder, table, found.fingerprint)
+    invariant every versions: Versions {
+      if versions.get(found.fingerprint) == table { finder.stays_right(old finder, versions) }
+    }
 
     links = found.links[target].references
     if links.is_empty() { continue }
     file = db.open_unchanged(TableName(target), tables)
     for reference in links {
-      invariant finder.stays_right(old finder, table, found.fingerprint)
+      invariant every versions: Versions {
+        if versions.get(found.fingerprint) == table { finder.stays_right(old finder, versions) }
+      }
 
       is_near_miss = reference.offender_count > 0
       rows = if is_near_miss {

@@ -103,9 +103,7 @@ fn print_table(
   }
 
   claim every versions: Versions {
-    if succeeds and table_file.reads_agree(versions) and (old finder).is_right(versions) {
-      finder.is_right(versions)
-    }
+    if succeeds { finder.stays_right(old finder, versions) }
   }
 
   table = db.open_unchanged(name, tables).read_table()

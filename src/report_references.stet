@@ -39,13 +39,17 @@ pub fn lines(
 ) -> Lines {
   var lines = Lines { chance_targets: table.columns.map(_ => List<Text>()) }
   for name in progress.links.keys().sorted() {
-    invariant finder.stays_right(old finder, table, progress.fingerprint)
+    invariant every versions: Versions {
+      if versions.get(progress.fingerprint) == table { finder.stays_right(old finder, versions) }
+    }
 
     found = progress.links[name].references
     if found.is_empty() { continue }
     file = db.open_unchanged(TableName(name), tables)
     for reference in found {
-      invariant finder.stays_right(old finder, table, progress.fingerprint)
+      invariant every versions: Versions {
+        if versions.get(progress.fingerprint) == table { finder.stays_right(old finder, versions) }
+      }
 
       if reference.offender_count == 0 {
         lines.add_holding(table, name, file, reference)
