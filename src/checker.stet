@@ -2,9 +2,8 @@
 import io
 import ./database { Database, TableName }
 import ./display
+import ./offenses
 import ./progress { Fingerprints }
-import ./report_references
-import ./report_rules
 import ./rule_list { ListedRule, Refused }
 import ./table_file { Versions, reads_agree }
 import ./tables { Column, Table }
@@ -134,10 +133,10 @@ fn print_verdict(rule: ListedRule, verdict: Verdict, table: Table, rows_to_list:
   match verdict {
     :holds | :spare_column(_) => {}
     :clashing(broken, offenders) => for offender in offenders.first_items(rows_to_list) {
-      Console.print("  {report_rules.offense(table, broken, offender)}")
+      Console.print("  {offenses.of_clash(table, broken, offender)}")
     }
     :unmatched(columns, rows) => for row in rows.first_items(rows_to_list) {
-      Console.print("  {report_references.offense(table, columns, row)}")
+      Console.print("  {offenses.of_unmatched(table, columns, row)}")
     }
   }
 

@@ -7,7 +7,6 @@ import ./offenders
 import ./optional_keys
 import ./progress { Fingerprints, Progress }
 import ./references { Reference }
-import ./report
 import ./report_references
 import ./report_rules
 import ./rule_list { ListedRule }
@@ -91,7 +90,7 @@ fn of_table(db: Database, name: TableName, tables: Fingerprints, edit finder: Fi
 
   table = db.open_unchanged(name, tables).read_table()
   :current(found) = db.load_findings(name, tables) else return none
-  if report.remaining_work(table, found, tables) is not none { return none }
+  if found.remaining_search(table, tables) is not none { return none }
 
   findings = found.findings_to_show(table)
   proof if found.search.is_right(table, found.settings.tolerance) {

@@ -142,6 +142,18 @@ pub spec fn Progress.is_finished(self, table: Table, tables: Fingerprints) -> Bo
   @is_search_finished(table.columns.size) and every name, _ in tables { @links.has(name) }
 }
 
+// What a profile searches for, in order.
+pub type Stage = rules | references
+
+// Returns none if the profile is finished.
+pub fn Progress.remaining_search(self, table: Table, tables: Fingerprints) -> Stage? {
+  claim (result is none) == @is_finished(table, tables)
+
+  if not @is_search_finished(table.columns.size) { return :rules }
+  if not @unsearched_tables(tables).is_empty() { return :references }
+  none
+}
+
 pub fn Progress.unsearched_tables(self, tables: Fingerprints) -> List<Text> {
   tables.keys().filter(name => not @links.has(name))
 }

@@ -109,27 +109,20 @@ fn print_table(
   table = db.open_unchanged(name, tables).read_table()
   Console.print("Table {display.text(name)}: {table.row_count.with_noun("row")}")
 
-  reason: Str = match db.load_findings(name, tables) {
+  reason: Text = match db.load_findings(name, tables) {
     :nothing => "the table hasn't been profiled"
     :misplaced => "the saved findings are for another table"
     :outdated => "the table has changed since it was profiled"
     :damaged => "the saved findings are damaged"
     :current(progress) => {
       print_findings(db, tables, table, progress, rows_to_list, edit finder)
-      remaining_work(table, progress, tables) else return true
+      remaining = progress.remaining_search(table, tables) else return true
+      "there may be more {remaining.name}"
     }
   }
 
   Console.print("  Unfinished: {reason}. Run `keyscan profile`.")
   false
-}
-
-pub fn remaining_work(table: Table, progress: Progress, tables: Fingerprints) -> Literal? {
-  claim (result is none) == progress.is_finished(table, tables)
-
-  if not progress.is_search_finished(table.columns.size) { return "there may be more rules" }
-  if not progress.unsearched_tables(tables).is_empty() { return "there may be more references" }
-  none
 }
 
 fn print_findings(

@@ -3,6 +3,7 @@ import ./column_matching { Finder }
 import ./database { Database, TableName }
 import ./display
 import ./likelihood { TargetFacts }
+import ./offenses
 import ./progress { Fingerprints, Progress, is_disk_faithful }
 import ./references { Reference }
 import ./table_file { TableFile, Versions }
@@ -87,13 +88,12 @@ fn Lines.add_near_miss(
   if rows_to_list == 0 { return }
 
   section.append(
-    display.first_few(rows, rows_to_list, row => offense(table, [reference.column], row))
+    display.first_few(
+      rows,
+      rows_to_list,
+      row => offenses.of_unmatched(table, [reference.column], row),
+    )
   )
-}
-
-pub fn offense(table: Table, columns: [Int], row: Int) -> Text {
-  cells = columns.map(column => display.cell(table.columns[column], row))
-  "row {row + 1} has no match for {cells.join(", ")}: {display.row(table, row)}"
 }
 
 // A column of small numbers may fit every table, so it gets one line for them all.

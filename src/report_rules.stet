@@ -1,6 +1,7 @@
 // The report's lines about keys and dependencies.
 import ./display
-import ./offenders { Offender }
+import ./offenders
+import ./offenses
 import ./optional_keys
 import ./search { Finding, Knowledge }
 import ./table_rules { Rule }
@@ -137,7 +138,7 @@ fn near_miss_lines(table: Table, finding: Finding, rows_to_list: Size) -> List<T
   heading = "{statement(table, rule)}, except in {offender_count.with_noun("row")}"
   if rows_to_list == 0 { return [heading] }
   found = offenders.of_rule(table, rule)
-  [heading] + display.first_few(found, rows_to_list, each => offense(table, rule, each))
+  [heading] + display.first_few(found, rows_to_list, each => offenses.of_clash(table, rule, each))
 }
 
 fn statement(table: Table, rule: Rule) -> Text {
@@ -147,17 +148,6 @@ fn statement(table: Table, rule: Rule) -> Text {
     (true, some(right)) => "{names(table, [right])} never varies"
     (false, some(right)) => "({names(table, rule.left)}) determines {names(table, [right])}"
   }
-}
-
-pub fn offense(table: Table, rule: Rule, offender: Offender) -> Text {
-  Offender { row, kept } = offender
-  problem = if rule.right is some(right) {
-    "differs from row {kept + 1}, which has {display.cell(table.columns[right], kept)}"
-  } else {
-    "repeats row {kept + 1}"
-  }
-
-  "row {row + 1} {problem}: {display.row(table, row)}"
 }
 
 fn names(table: Table, columns: [Int]) -> Text {
