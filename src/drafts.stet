@@ -6,12 +6,11 @@ import ./mending
 import ./offenders
 import ./optional_keys
 import ./progress { Fingerprints, Progress }
-import ./references { Reference }
-import ./report_references
 import ./report_rules
 import ./rule_list { ListedRule }
 import ./search { Finding, Knowledge }
-import ./table_file { TableFile, Versions }
+import ./shown_references { ShownReference }
+import ./table_file { Versions }
 import ./table_rules { Rule }
 import ./tables { Table }
 import ./verdicts
@@ -98,7 +97,8 @@ fn of_table(db: Database, name: TableName, tables: Fingerprints, edit finder: Fi
   }
 
   within = of_findings(name, table, findings)
-  between = of_references(db, tables, name, table, found, edit finder)
+  shown = shown_references.of_table(db, tables, table, found, 0, edit finder)
+  between = of_references(name, table, shown)
   Draft {
     holding: within.holding + between.holding,
     near_misses: between.near_misses + within.near_misses,
@@ -175,79 +175,24 @@ fn with_names(name: Str, table: Table, rule: Rule) -> ListedRule {
   }
 }
 
-fn of_references(
-  db: Database,
-  tables: Fingerprints,
-  name: Str,
-  table: Table,
-  found: Progress,
-  edit finder: Finder,
-) -> Draft {
-  claim every versions: Versions {
-    if succeeds and is_sound(found, name, table, tables, versions) {
-      every rule in result.holding { is_right(rule, tables, versions) }
-    }
-  }
-
+fn of_references(name: Str, table: Table, found: [ShownReference]) -> Draft {
   var draft = Draft {}
-  for target in found.links.keys().sorted() {
-    invariant every versions: Versions {
-      if versions.get(found.fingerprint) == table { finder.stays_right(old finder, versions) }
-    }
-
-    links = found.links[target].references
-    if links.is_empty() { continue }
-    file = db.open_unchanged(TableName(target), tables)
-    for reference in links {
-      invariant every versions: Versions {
-        if versions.get(found.fingerprint) == table { finder.stays_right(old finder, versions) }
-      }
-
-      is_near_miss = reference.offender_count > 0
-      rows = if is_near_miss {
-        finder.offending_rows(table, found.fingerprint, file, reference)
-      } else {
-        []
-      }
-
-      if not report_references.is_likely(table, target, file, reference, rows) { continue }
-
-      listed = reference_with_names(name, table, target, file, reference)
-      if is_near_miss { draft.near_misses.push(listed) } else { draft.holding.push(listed) }
-    }
+  for shown in found {
+    if not shown.is_likely { continue }
+    listed = reference_with_names(name, table, shown)
+    if shown.holds() { draft.holding.push(listed) } else { draft.near_misses.push(listed) }
   }
 
   draft
 }
 
-spec fn is_sound(
-  found: Progress,
-  name: Str,
-  table: Table,
-  tables: Fingerprints,
-  versions: Versions,
-) -> Bool {
-  table_file.reads_agree(versions)
-    and found.is_right(name, versions)
-    and progress.is_current(found, name, tables)
-    and versions.get(found.fingerprint) == table
-}
-
-fn reference_with_names(
-  name: Str,
-  table: Table,
-  target: Str,
-  file: TableFile,
-  reference: Reference,
-) -> ListedRule {
+fn reference_with_names(name: Str, table: Table, shown: ShownReference) -> ListedRule {
   claim every tables: Fingerprints {
     every versions: Versions {
       if tables.get(name) is some(fingerprint)
           and versions.get(fingerprint) == table
-          and tables.get(target) == file.fingerprint
-          and file.is_in(versions)
-          and reference.is_exact(table, versions[file.fingerprint])
-          and reference.offender_count == 0 {
+          and shown.is_exact(table, tables, 0, versions)
+          and shown.holds() {
         is_right(result, tables, versions)
       }
     }
@@ -255,7 +200,7 @@ fn reference_with_names(
 
   ListedRule {
     table: name,
-    columns: [table.columns[reference.column].name],
-    kind: :refers_to(target, [file.summary(reference.target_column).name]),
+    columns: [table.columns[shown.reference.column].name],
+    kind: :refers_to(shown.target.table_name, [shown.target.column_name]),
   }
 }

@@ -60,15 +60,16 @@ claim before report_rules.near_miss_lines(table, finding, _) {
   }
 }
 
-// A reference is only shown as holding if no row breaks it, in the target whose file was just
-// opened.
-claim before report_references.Lines.add_holding(_, table, _, file, reference) {
-  reference.offender_count == 0 and report_references.is_exact_now(reference, table, file)
-}
+// A reference is only shown as holding if no row breaks it, in the table that it's said to refer
+// to.
+claim before report_references.Lines.add_holding(_, _, shown) { shown.holds() }
 
-// The table that it's said to refer to is the one in that file.
-claim before report_references.target_text(name, file, _) {
-  last database.Database.fingerprints returned current and current.get(name) == file.fingerprint
+claim before report_references.lines(table, found, rows_to_list) {
+  last database.Database.fingerprints returned current and every versions: Versions {
+    if progress.is_disk_faithful(versions) {
+      every shown in found { shown.is_exact(table, current, rows_to_list, versions) }
+    }
+  }
 }
 
 // No near miss is listed among the references that hold.
@@ -78,15 +79,7 @@ claim before report.print_section(section, lines) {
   }
 }
 
-claim before report_references.Lines.add_near_miss(_, table, _, file, reference, rows, _) {
-  reference.offender_count > 0
-    and report_references.is_exact_now(reference, table, file)
-    and every versions: Versions {
-      if table_file.reads_agree(versions) {
-        column_matching.are_the_offenders(rows, table, file, reference, versions)
-      }
-    }
-}
+claim before report_references.Lines.add_near_miss(_, _, shown, _) { not shown.holds() }
 
 // What a report or a draft remembers of the tables is true whenever it's used.
 claim before column_matching.Finder.offending_rows(finder, table, fingerprint, _, _) {

@@ -8,6 +8,7 @@ import ./progress { Fingerprints, Progress, Settings }
 import ./report_references
 import ./report_rules
 import ./search
+import ./shown_references
 import ./table_file { Versions }
 import ./table_rules { Rule }
 import ./tables { Table }
@@ -149,7 +150,8 @@ fn print_findings(
   print_section(:keys, keys)
   print_section(:dependencies, dependencies)
 
-  references = report_references.lines(db, tables, table, progress, rows_to_list, edit finder)
+  shown = shown_references.of_table(db, tables, table, progress, rows_to_list, edit finder)
+  references = report_references.lines(table, shown, rows_to_list)
   print_section(:references, references.likely)
   print_section(
     :near_misses,

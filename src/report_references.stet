@@ -1,12 +1,8 @@
 // The report's lines about references.
-import ./column_matching { Finder }
-import ./database { Database, TableName }
 import ./display
-import ./likelihood { TargetFacts }
 import ./offenses
-import ./progress { Fingerprints, Progress, is_disk_faithful }
 import ./references { Reference }
-import ./table_file { TableFile, Versions }
+import ./shown_references { ShownReference }
 import ./tables { Table }
 
 // The references that may be chance are kept apart, or they would bury the likely ones.
@@ -21,79 +17,38 @@ pub type Lines {
     @likely == old @likely and @chance_targets == old @chance_targets
   }
 
-// The reference's count is exact for `table` and the table in `file`.
-pub spec fn is_exact_now(reference: Reference, table: Table, file: TableFile) -> Bool {
-  every versions: Versions {
-    if is_disk_faithful(versions) {
-      versions.get(file.fingerprint) is some(to) and reference.is_exact(table, to)
-    }
-  }
-}
-
-pub fn lines(
-  db: Database,
-  tables: Fingerprints,
-  table: Table,
-  progress: Progress,
-  rows_to_list: Size,
-  edit finder: Finder,
-) -> Lines {
+pub fn lines(table: Table, found: [ShownReference], rows_to_list: Size) -> Lines {
   var lines = Lines { chance_targets: table.columns.map(_ => List<Text>()) }
-  for name in progress.links.keys().sorted() {
-    invariant every versions: Versions {
-      if versions.get(progress.fingerprint) == table { finder.stays_right(old finder, versions) }
-    }
-
-    found = progress.links[name].references
-    if found.is_empty() { continue }
-    file = db.open_unchanged(TableName(name), tables)
-    for reference in found {
-      invariant every versions: Versions {
-        if versions.get(progress.fingerprint) == table { finder.stays_right(old finder, versions) }
-      }
-
-      if reference.offender_count == 0 {
-        lines.add_holding(table, name, file, reference)
-      } else {
-        rows = finder.offending_rows(table, progress.fingerprint, file, reference)
-        lines.add_near_miss(table, name, file, reference, rows, rows_to_list)
-      }
+  for shown in found {
+    if shown.holds() {
+      lines.add_holding(table, shown)
+    } else {
+      lines.add_near_miss(table, shown, rows_to_list)
     }
   }
 
   lines
 }
 
-fn Lines.add_holding(edit self, table: Table, name: Str, file: TableFile, reference: Reference) {
-  if is_likely(table, name, file, reference, offending: []) {
-    @likely.push(statement(table, "refers to", name, file, reference))
+fn Lines.add_holding(edit self, table: Table, shown: ShownReference) {
+  if shown.is_likely {
+    @likely.push(statement(table, shown))
   } else {
-    @chance_targets[reference.column].push(target_text(name, file, reference.target_column))
+    @chance_targets[shown.reference.column].push(target_text(shown))
   }
 }
 
-fn Lines.add_near_miss(
-  edit self,
-  table: Table,
-  name: Str,
-  file: TableFile,
-  reference: Reference,
-  rows: [Int],
-  rows_to_list: Size,
-) {
-  likely = is_likely(table, name, file, reference, rows)
-  said = statement(table, if likely { "refers to" } else { "fits" }, name, file, reference)
-  edit section = if likely { @nearly_likely } else { @nearly_possible }
-  section.push("{said}, except in {reference.offender_count.with_noun("row")}")
-  if rows_to_list == 0 { return }
+fn Lines.add_near_miss(edit self, table: Table, shown: ShownReference, rows_to_list: Size) {
+  Reference { column, offender_count, .. } = shown.reference
+  edit section = if shown.is_likely { @nearly_likely } else { @nearly_possible }
+  section.push("{statement(table, shown)}, except in {offender_count.with_noun("row")}")
+  for row in shown.listed_rows {
+    section.push("  {offenses.of_unmatched(table, [column], row)}")
+  }
 
-  section.append(
-    display.first_few(
-      rows,
-      rows_to_list,
-      row => offenses.of_unmatched(table, [reference.column], row),
-    )
-  )
+  if 0 < rows_to_list < offender_count {
+    section.push(display.and_more(offender_count - rows_to_list))
+  }
 }
 
 // A column of small numbers may fit every table, so it gets one line for them all.
@@ -107,30 +62,14 @@ pub fn Lines.possible(self, table: Table) -> List<Text> {
   lines
 }
 
-pub fn is_likely(
-  table: Table,
-  name: Str,
-  file: TableFile,
-  reference: Reference,
-  offending: [Int],
-) -> Bool {
-  summary = file.summary(reference.target_column)
-  facts = TargetFacts {
-    table_name: name,
-    column_name: summary.name,
-    value_count: summary.value_count,
-  }
-
-  likelihood.is_likely(table.columns[reference.column], offending, facts)
+fn statement(table: Table, shown: ShownReference) -> Text {
+  column = display.text(table.columns[shown.reference.column].name)
+  verb = if shown.is_likely { "refers to" } else { "fits" }
+  "{column} {verb} {target_text(shown)}"
 }
 
-fn statement(table: Table, verb: Str, name: Str, file: TableFile, reference: Reference) -> Text {
-  column = display.text(table.columns[reference.column].name)
-  "{column} {verb} {target_text(name, file, reference.target_column)}"
-}
-
-fn target_text(table_name: Str, file: TableFile, column: Int) -> Text {
-  name = "{display.text(table_name)}({display.text(file.summary(column).name)})"
-  repeats = references.repeat_count(file, column)
+fn target_text(shown: ShownReference) -> Text {
+  name = "{display.text(shown.target.table_name)}({display.text(shown.target.column_name)})"
+  repeats = shown.target_repeats
   if repeats == 0 { name } else { "{name} with its {repeats.with_noun("repeat")}" }
 }
