@@ -64,13 +64,6 @@ pub fn row(table: Table, index: Int) -> Text {
   table.columns.map(column => cell(column, index)).join(", ")
 }
 
-// An indented line for each of the first `limit` rows, and one that counts the rest.
-pub fn first_few<T>(rows: [T], limit: Size, describe: fn(T) -> Text) -> List<Text> {
-  var lines = rows.first_items(limit).map(each => "  {describe(each)}")
-  if rows.size > limit { lines.push(and_more(rows.size - limit)) }
-  lines
-}
-
 pub fn and_more(count: Int) -> Text { "  and {count.with_commas()} more" }
 
 test text {

@@ -5,10 +5,10 @@ import ./database { Database, TableName }
 import ./mending
 import ./offenders
 import ./optional_keys
-import ./progress { Fingerprints, Progress }
-import ./report_rules
+import ./outline { Entry, Section }
+import ./progress { Fingerprints }
 import ./rule_list { ListedRule }
-import ./search { Finding, Knowledge }
+import ./search { Finding }
 import ./shown_references { ShownReference }
 import ./table_file { Versions }
 import ./table_rules { Rule }
@@ -30,24 +30,14 @@ pub spec fn is_right(rule: ListedRule, tables: Fingerprints, versions: Versions)
       and tables.get(rule.table) is some(fingerprint)
       and versions.get(fingerprint) is some(table)
       and if rule.kind is :key {
-        has_no_smaller_key(table, rule.columns.map(name => table.index_of(name)))
+        outline.has_no_smaller_key(table, rule.columns.map(name => table.index_of(name)))
       }
   }
 }
 
-spec fn has_no_smaller_key(table: Table, columns: [Int]) -> Bool {
+spec fn Draft.has_right_plain_lines(self, tables: Fingerprints, versions: Versions) -> Bool {
   opaque
-  not optional_keys.is_any_among(table, columns) and every part: List<Int> {
-    if table_rules.is_smaller(part, columns) { not table_rules.holds(table, part, none) }
-  }
-}
-
-spec fn are_right(list: [ListedRule], tables: Fingerprints) -> Bool {
-  every versions: Versions {
-    if progress.is_disk_faithful(versions) {
-      every rule in list { is_right(rule, tables, versions) }
-    }
-  }
+  every rule in @holding { is_right(rule, tables, versions) }
 }
 
 // Prints nothing, and returns false, unless every table's profile is finished.
@@ -56,7 +46,12 @@ pub fn print(folder: Path) -> Bool {
   tables = db.fingerprints()
   var drafts = List<Draft>(), finder = Finder()
   for name in tables.keys() {
-    invariant every done in drafts { are_right(done.holding, tables) }
+    invariant every versions: Versions {
+      if progress.is_disk_faithful(versions) {
+        every done in drafts { done.has_right_plain_lines(tables, versions) }
+      }
+    }
+
     invariant every versions: Versions {
       if table_file.reads_agree(versions) { finder.is_right(versions) }
     }
@@ -82,7 +77,15 @@ fn print_plain(rule: ListedRule) {
 
 // Returns none if the table's profile is unfinished.
 fn of_table(db: Database, name: TableName, tables: Fingerprints, edit finder: Finder) -> Draft? {
-  claim if succeeds and result is some(draft) { are_right(draft.holding, tables) }
+  claim every versions: Versions {
+    if succeeds
+        and result is some(draft)
+        and progress.is_disk_faithful(versions)
+        and (old finder).is_right(versions) {
+      draft.has_right_plain_lines(tables, versions)
+    }
+  }
+
   claim every versions: Versions {
     if succeeds { finder.stays_right(old finder, versions) }
   }
@@ -91,21 +94,52 @@ fn of_table(db: Database, name: TableName, tables: Fingerprints, edit finder: Fi
   :current(found) = db.load_findings(name, tables) else return none
   if found.remaining_search(table, tables) is not none { return none }
 
-  findings = found.findings_to_show(table)
-  proof if found.search.is_right(table, found.settings.tolerance) {
-    shown_findings_are_fit(found, findings, table)
+  var draft = Draft {}
+  prove every versions: Versions { draft.has_right_plain_lines(tables, versions) }
+  prove every versions: Versions {
+    if progress.is_disk_faithful(versions) and finder.is_right(versions) {
+      shown_references.can_trust(found, finder, table, tables, versions)
+    }
   }
 
-  within = of_findings(name, table, findings)
-  shown = shown_references.of_table(db, tables, table, found, 0, edit finder)
-  between = of_references(name, table, shown)
-  Draft {
-    holding: within.holding + between.holding,
-    near_misses: between.near_misses + within.near_misses,
+  outline.for_each_section(db, tables, table, found, 0, edit finder, (section, entries) => {
+    prove every versions: Versions {
+      if outline.are_the_keys(entries, table, found)
+          or outline.are_the_dependencies(entries, table, found)
+          or outline.are_holding_references(entries)
+            and outline.are_exact(entries, table, tables, 0, versions) {
+        are_fit_to_draft(entries, table, tables, versions)
+      }
+    }
+
+    draft.add(section, entries, name, table)
+  })
+
+  draft
+}
+
+fn Draft.add(edit self, section: Section, entries: [Entry], name: Str, table: Table) {
+  claim every tables: Fingerprints {
+    every versions: Versions {
+      if (old self).has_right_plain_lines(tables, versions)
+          and tables.get(name) is some(fingerprint)
+          and versions.get(fingerprint) == table
+          and (section is :near_misses | :chance
+            or are_fit_to_draft(entries, table, tables, versions)) {
+        @has_right_plain_lines(tables, versions)
+      }
+    }
+  }
+
+  match section {
+    :keys | :dependencies | :references => @holding.append(of_entries(name, table, entries))
+    :near_misses => @near_misses.append(of_entries(name, table, entries))
+    :chance => {}
   }
 }
 
-spec fn is_right_in(rule: ListedRule, name: Str, table: Table) -> Bool {
+// The rule is right in any database where `name` stands for `table`.
+spec fn is_right_for_table(rule: ListedRule, name: Str, table: Table) -> Bool {
   every tables: Fingerprints {
     every versions: Versions {
       if tables.get(name) is some(fingerprint) and versions.get(fingerprint) == table {
@@ -115,75 +149,63 @@ spec fn is_right_in(rule: ListedRule, name: Str, table: Table) -> Bool {
   }
 }
 
-spec fn are_fit_to_draft(findings: [Finding], table: Table) -> Bool {
-  every finding in findings {
-    finding.is_exact(table) and if finding.is_key() { has_no_smaller_key(table, finding.rule.left) }
-  }
-}
-
-proof fn shown_findings_are_fit(found: Progress, findings: [Finding], table: Table) {
-  require found.search.is_right(table, found.settings.tolerance), found.shows(findings, table)
-  claim are_fit_to_draft(findings, table)
-
-  search.right_findings_hold(found.search, table, found.settings.tolerance)
-}
-
-fn of_findings(name: Str, table: Table, findings: [Finding]) -> Draft {
-  claim if are_fit_to_draft(findings, table) {
-    every listed in result.holding { is_right_in(listed, name, table) }
-  }
-
-  knowledge = Knowledge(findings)
-  var keys = List<ListedRule>(), dependencies = List<ListedRule>(), near_misses = List<ListedRule>()
-  for Finding { rule, offender_count } in findings {
-    // A list has no form for the empty key of a table of fewer than two rows.
-    if rule.left.is_empty() and rule.right is none { continue }
-
-    listed = with_names(name, table, rule)
-    if offender_count > 0 {
-      near_misses.push(listed)
-    } else if report_rules.near_miss_within(knowledge, rule) is none {
-      if rule.right is none { keys.push(listed) } else { dependencies.push(listed) }
+// Each entry is for a rule that holds, and that has no spare column.
+spec fn are_fit_to_draft(
+  entries: [Entry],
+  table: Table,
+  tables: Fingerprints,
+  versions: Versions,
+) -> Bool {
+  opaque
+  every entry in entries {
+    match entry {
+      :firm(rule) | :doubtful(rule, _) => {
+        outline.is_smallest_key(table, rule) or outline.is_smallest_dependency(table, rule)
+      }
+      :optional_key(column) => outline.is_optional_key_at(table, column)
+      :reference(shown) => shown.holds() and shown.is_exact(table, tables, 0, versions)
+      :near_miss(_) | :chance_fits(_, _) => false
     }
   }
+}
 
-  for column in optional_keys.of_table(table) {
-    keys.push(optional_key_with_names(name, table, column))
+fn of_entries(name: Str, table: Table, entries: [Entry]) -> List<ListedRule> {
+  entries.filter_map(entry => of_entry(name, table, entry))
+}
+
+fn of_entry(name: Str, table: Table, entry: Entry) -> ListedRule? {
+  match entry {
+    // A list has no form for the empty key of a table of fewer than two rows.
+    :firm(rule) | :near_miss(Finding { rule, .. }) => {
+      if rule.left.is_empty() and rule.right is none { none } else { with_names(name, table, rule) }
+    }
+    :optional_key(column) => optional_key_with_names(name, table, column)
+    :reference(shown) => reference_with_names(name, table, shown)
+    :doubtful(_, _) | :chance_fits(_, _) => none
   }
-
-  Draft { holding: keys + dependencies, near_misses }
 }
 
 fn optional_key_with_names(name: Str, table: Table, column: Int) -> ListedRule {
-  claim if offenders.repeats_where_present(table, [column]).is_empty() {
-    is_right_in(result, name, table)
+  claim if outline.is_optional_key_at(table, column) {
+    is_right_for_table(result, name, table)
+  } by {
+    optional_keys.no_row_breaks(table, column)
   }
 
   ListedRule { table: name, columns: [table.columns[column].name], kind: :unique_where_present }
 }
 
 fn with_names(name: Str, table: Table, rule: Rule) -> ListedRule {
-  claim if mending.fewest(table, rule.left, rule.right) == 0
-      and (rule.right is not none or has_no_smaller_key(table, rule.left)) {
-    is_right_in(result, name, table)
+  claim if outline.is_smallest_key(table, rule) or outline.is_smallest_dependency(table, rule) {
+    is_right_for_table(result, name, table)
   }
 
+  proof mending.none_if_it_holds(table, rule.left, rule.right)
   ListedRule {
     table: name,
     columns: rule.left.map(column => table.columns[column].name),
     kind: if rule.right is some(right) { :determines(table.columns[right].name) } else { :key },
   }
-}
-
-fn of_references(name: Str, table: Table, found: [ShownReference]) -> Draft {
-  var draft = Draft {}
-  for shown in found {
-    if not shown.is_likely { continue }
-    listed = reference_with_names(name, table, shown)
-    if shown.holds() { draft.holding.push(listed) } else { draft.near_misses.push(listed) }
-  }
-
-  draft
 }
 
 fn reference_with_names(name: Str, table: Table, shown: ShownReference) -> ListedRule {
@@ -201,6 +223,6 @@ fn reference_with_names(name: Str, table: Table, shown: ShownReference) -> Liste
   ListedRule {
     table: name,
     columns: [table.columns[shown.reference.column].name],
-    kind: :refers_to(shown.target.table_name, [shown.target.column_name]),
+    kind: :refers_to(shown.target.facts.table_name, [shown.target.facts.column_name]),
   }
 }

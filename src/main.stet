@@ -10,11 +10,10 @@ import ./database { TableName }
 import ./display
 import ./drafts
 import ./dumps
+import ./outline
 import ./profiler
 import ./progress { MaxColumns, Settings }
 import ./report
-import ./report_references
-import ./report_rules
 import ./table_file { Versions }
 import ./tables { Table }
 import ./tolerance { Tolerance }
@@ -32,54 +31,35 @@ claim before database.Database.save_findings(_, name, findings) {
   }
 }
 
-// The keys and dependencies that a report lists hold in the table that it has just read, and no key
-// contains a smaller one, ordinary or optional. Once the search is finished, no other is left out.
-claim before report.print_section(section, lines) {
-  last table_file.TableFile.read_table returned table
+// Each section of a report is right for the table that it has just read.
+claim before report.print_section(section, entries, table, rows_to_list) {
+  last database.Database.fingerprints returned current
+    and last table_file.TableFile.read_table returned stored
     and last database.Database.load_findings returned :current(found)
+    and table == stored
     and every versions: Versions {
-      if progress.is_disk_faithful(versions) and section is :keys | :dependencies {
-        report.all_hold(lines, table, section is :keys)
-          and if found.is_search_finished(table.columns.size) {
-            report.omit_none(lines, table, found.settings, section is :keys)
+      if progress.is_disk_faithful(versions) {
+        match section {
+          :keys => outline.are_the_keys(entries, table, found)
+          :dependencies => outline.are_the_dependencies(entries, table, found)
+          :references | :near_misses | :chance => {
+            outline.are_exact(entries, table, current, rows_to_list, versions)
           }
+        }
       }
     }
 }
 
-// No optional key is left out of the keys, whatever was saved.
-claim before report.print_section(section, lines) {
-  last table_file.TableFile.read_table returned table
-    and if section is :keys { report_rules.omit_no_optional_key(lines, table) }
-}
-
-// A near miss is shown with the fewest rows that would have to go.
-claim before report_rules.near_miss_lines(table, finding, _) {
-  every versions: Versions {
-    if progress.is_disk_faithful(versions) { finding.is_exact(table) }
+// Whatever was saved, no optional key is left out, and no near miss is among the references that
+// hold.
+claim before report.print_section(section, entries, table, _) {
+  match section {
+    :keys => outline.has_every_optional_key(entries, table)
+    :references => outline.are_holding_references(entries)
+    :near_misses | :chance => outline.all_chance_fits_hold(entries)
+    :dependencies => true
   }
 }
-
-// A reference is only shown as holding if no row breaks it, in the table that it's said to refer
-// to.
-claim before report_references.Lines.add_holding(_, _, shown) { shown.holds() }
-
-claim before report_references.lines(table, found, rows_to_list) {
-  last database.Database.fingerprints returned current and every versions: Versions {
-    if progress.is_disk_faithful(versions) {
-      every shown in found { shown.is_exact(table, current, rows_to_list, versions) }
-    }
-  }
-}
-
-// No near miss is listed among the references that hold.
-claim before report.print_section(section, lines) {
-  if section is :references {
-    last report_references.lines returned found and lines == found.likely
-  }
-}
-
-claim before report_references.Lines.add_near_miss(_, _, shown, _) { not shown.holds() }
 
 // What a report or a draft remembers of the tables is true whenever it's used.
 claim before column_matching.Finder.offending_rows(finder, table, fingerprint, _, _) {

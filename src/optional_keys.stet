@@ -72,7 +72,7 @@ spec fn first_row(column: Column, code: Int) -> Int {
   column.codes.find_where(each => each == code) else -1
 }
 
-proof fn no_row_breaks(table: Table, at: Int) {
+pub proof fn no_row_breaks(table: Table, at: Int) {
   require 0 <= at < table.columns.size, is_optional_key(table.columns[at])
   claim offenders.repeats_where_present(table, [at]).is_empty()
 }

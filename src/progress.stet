@@ -1,7 +1,6 @@
 // What a profile has found out about one table so far, and how much of that a later run may trust.
 import bytes { Bytes }
 import ./envelope { Digest }
-import ./optional_keys
 import ./references { Reference }
 import ./search { Finding, Search }
 import ./table_file { Versions }
@@ -113,25 +112,12 @@ fn keep_current(take progress: Progress, name: Str, tables: Fingerprints) -> Sav
   :current(progress)
 }
 
-// An earlier profile may have gone further than the last one was asked to. And a key that contains
-// an optional key is saved, since it tells the search what to skip, but it isn't a smallest key.
-pub fn Progress.findings_to_show(self, table: Table) -> List<Finding> {
-  claim @shows(result, table)
-
-  optional = optional_keys.of_table(table)
-  @search.findings.filter(finding => {
-    finding.rule.left.size <= @settings.max_columns
-      and not (finding.is_key() and finding.rule.left.any(column => optional.has(column)))
-  })
-}
-
-pub spec fn Progress.shows(self, shown: [Finding], table: Table) -> Bool {
-  every finding: Finding {
-    shown.has(finding)
-      == (@search.findings.has(finding)
-        and finding.rule.left.size <= @settings.max_columns
-        and not (finding.is_key() and optional_keys.is_any_among(table, finding.rule.left)))
-  }
+// An earlier profile may have gone further than the last one was asked to, so this leaves out the
+// findings that have too many columns.
+pub fn Progress.findings_where(self, is_wanted: fn(Finding) -> Bool) -> List<Finding> {
+  @search.findings.filter(
+    finding => finding.rule.left.size <= @settings.max_columns and is_wanted(finding)
+  )
 }
 
 pub fn Progress.is_search_finished(self, column_count: Size) -> Bool {

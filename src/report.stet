@@ -2,52 +2,18 @@
 import ./column_matching { Finder }
 import ./database { Database, TableName }
 import ./display
-import ./mending
-import ./optional_keys
-import ./progress { Fingerprints, Progress, Settings }
-import ./report_references
-import ./report_rules
-import ./search
-import ./shown_references
+import ./outline { Entry, Section }
+import ./progress { Fingerprints, Progress }
+import ./report_lines
 import ./table_file { Versions }
-import ./table_rules { Rule }
 import ./tables { Table }
 
-pub table Section | title: Str {
-  keys            | "Keys"
-  dependencies    | "Dependent columns"
-  references      | "Likely references"
-  near_misses     | "Near misses"
-  chance          | "Values that fit another column, perhaps by chance"
-}
-
-// Each line states a rule that holds for every two rows and has no spare column, or else, among
-// keys, an optional key. No other key contains one of those.
-pub spec fn all_hold(lines: [Text], table: Table, are_keys: Bool) -> Bool {
-  opaque
-  every line in lines {
-    (are_keys and report_rules.states_optional_key(line, table)) or any rule: Rule {
-      report_rules.states(line, table, rule)
-        and (rule.right is none) == are_keys
-        and table_rules.is_minimal_rule(table, rule)
-        and not (are_keys and optional_keys.is_any_among(table, rule.left))
-    }
-  }
-}
-
-// There's a line for each rule that holds, if a search with no shortcuts would record it, unless
-// it's a key that contains an optional one.
-pub spec fn omit_none(lines: [Text], table: Table, settings: Settings, are_keys: Bool) -> Bool {
-  opaque
-  every rule: Rule {
-    if search.is_wanted(table, settings.tolerance, rule.left, rule.right)
-        and table_rules.holds(table, rule.left, rule.right)
-        and rule.left.size <= settings.max_columns
-        and (rule.right is none) == are_keys
-        and not (are_keys and optional_keys.is_any_among(table, rule.left)) {
-      any line in lines { report_rules.states(line, table, rule) }
-    }
-  }
+table title(section: Section) -> Str {
+  :keys         => "Keys"
+  :dependencies => "Dependent columns"
+  :references   => "Likely references"
+  :near_misses  => "Near misses"
+  :chance       => "Values that fit another column, perhaps by chance"
 }
 
 // Lists up to `rows_to_list` offending rows for each near miss. Returns whether every table's
@@ -138,62 +104,28 @@ fn print_findings(
   percent = progress.settings.tolerance.text().without_trailing_zeros()
   Console.print("  Combinations of up to {max_columns.with_noun("column")}, tolerance {percent}%")
 
-  findings = progress.findings_to_show(table)
-  keys = report_rules.holding(table, findings, are_keys: true)
-  dependencies = report_rules.holding(table, findings, are_keys: false)
-  proof if progress.search.is_right(table, progress.settings.tolerance) {
-    search.right_findings_hold(progress.search, table, progress.settings.tolerance)
-    lines_are_right(keys, table, progress, findings, true)
-    lines_are_right(dependencies, table, progress, findings, false)
-  }
-
-  print_section(:keys, keys)
-  print_section(:dependencies, dependencies)
-
-  shown = shown_references.of_table(db, tables, table, progress, rows_to_list, edit finder)
-  references = report_references.lines(table, shown, rows_to_list)
-  print_section(:references, references.likely)
-  print_section(
-    :near_misses,
-    references.nearly_likely + report_rules.near_misses(table, findings, rows_to_list),
+  outline.for_each_section(
+    db,
+    tables,
+    table,
+    progress,
+    rows_to_list,
+    edit finder,
+    (section, entries) => { print_section(section, entries, table, rows_to_list) },
   )
-  print_section(:chance, references.possible(table) + references.nearly_possible)
 }
 
-fn print_section(section: Section, lines: [Text]) {
-  if lines.is_empty() { return }
-  Console.print("  {section.title}")
-  for line in lines { Console.print("    {line}") }
-}
-
-proof fn lines_are_right(
-  lines: [Text],
-  table: Table,
-  progress: Progress,
-  findings: [search.Finding],
-  are_keys: Bool,
-) {
-  spec settings = progress.settings
-
-  require progress.search.is_right(table, settings.tolerance), progress.shows(findings, table)
-  require report_rules.state_holding(lines, table, findings, are_keys)
-
-  claim all_hold(lines, table, are_keys)
-  claim if progress.is_search_finished(table.columns.size) {
-    omit_none(lines, table, settings, are_keys)
+fn print_section(section: Section, entries: [Entry], table: Table, rows_to_list: Size) {
+  // Each entry is worded, and nothing else is.
+  claim every entry in entries {
+    any report_lines.of_entry(_, worded, _) returned _ { worded == entry }
   }
 
-  search.right_findings_hold(progress.search, table, settings.tolerance)
-  prove every rule: Rule {
-    if progress.is_search_finished(table.columns.size)
-        and search.is_wanted(table, settings.tolerance, rule.left, rule.right)
-        and table_rules.holds(table, rule.left, rule.right)
-        and rule.left.size <= settings.max_columns
-        and not (rule.right is none and optional_keys.is_any_among(table, rule.left)) {
-      any finding in findings { finding.rule == rule and finding.offender_count == 0 }
-    }
-  } by {
-    pigeonhole_in_range(rule.left, column => column, 0, table.columns.size)
-    mending.none_if_it_holds(table, rule.left, rule.right)
+  claim before report_lines.of_entry(of, entry, _) { of == table and entries.has(entry) }
+
+  if entries.is_empty() { return }
+  Console.print("  {title(section)}")
+  for entry in entries {
+    for line in report_lines.of_entry(table, entry, rows_to_list) { Console.print("    {line}") }
   }
 }

@@ -14,6 +14,8 @@ import ./mending { fewest, is_close }
 pub data Finding { rule: Rule, offender_count: Size }
 
 pub fn Finding.is_key(self) -> Bool { @rule.right is none and @offender_count == 0 }
+pub fn Finding.is_dependency(self) -> Bool { @rule.right is not none and @offender_count == 0 }
+pub fn Finding.is_near_miss(self) -> Bool { @offender_count > 0 }
 
 // `next` is the first combination that hasn't been tried.
 pub data Search { next: List<Int> = [], findings: List<Finding> = [] }

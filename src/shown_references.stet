@@ -5,15 +5,16 @@ import ./database { Database, TableName }
 import ./likelihood { TargetFacts }
 import ./progress { Fingerprints, Progress }
 import ./references { Reference, unmatched_rows }
-import ./table_file { TableFile, Versions }
+import ./table_file { ColumnSummary, TableFile, Versions }
 import ./tables { Table }
 
-// `listed_rows` has only the first of the offending rows, since a table may have very many near
-// misses.
+pub data ShownTarget { facts: TargetFacts, repeat_count: Size }
+
+// A table may have very many references. So they share their targets, and `listed_rows` has only as
+// many of the offending rows as will be listed.
 pub data ShownReference {
   reference: Reference,
-  target: TargetFacts,
-  target_repeats: Size,
+  target: Frozen<ShownTarget>,
   listed_rows: List<Int>,
   is_likely: Bool,
 }
@@ -30,15 +31,61 @@ pub spec fn ShownReference.is_exact(
 ) -> Bool {
   opaque
   Reference { column, target_column, offender_count } = @reference
-  tables.get(@target.table_name) is some(fingerprint)
+  tables.get(@target.facts.table_name) is some(fingerprint)
     and versions.get(fingerprint) is some(to)
     and @reference.is_exact(table, to)
-    and @target.column_name == to.columns[target_column].name
+    and @target.facts.column_name == to.columns[target_column].name
     and @listed_rows.size == min(offender_count, rows_to_list)
     and @listed_rows.is_prefix_of(unmatched_rows(table.columns[column], to.columns[target_column]))
 }
 
-// In the order of their target tables' names.
+// The references that only fit, perhaps by chance, are kept apart, or they would bury the likely
+// ones. `fitting` has a list for each column. Every list is in the order of the targets' names.
+pub data SortedReferences {
+  likely: List<ShownReference> = [],
+  nearly_likely: List<ShownReference> = [],
+  fitting: List<List<ShownReference>>,
+  nearly_fitting: List<ShownReference> = [],
+}
+
+// Just the near misses are in the lists for those, and each column's list has only its own.
+pub spec fn SortedReferences.are_in_place(self) -> Bool {
+  (every shown in @likely { shown.holds() })
+    and (every shown in @nearly_likely { not shown.holds() })
+    and (every shown in @nearly_fitting { not shown.holds() })
+    and every column, list in @fitting { all_hold_from(list, column) }
+}
+
+pub spec fn all_hold_from(list: [ShownReference], column: Int) -> Bool {
+  every shown in list { shown.holds() and shown.reference.column == column }
+}
+
+pub spec fn SortedReferences.are_exact(
+  self,
+  table: Table,
+  tables: Fingerprints,
+  rows_to_list: Size,
+  versions: Versions,
+) -> Bool {
+  (every shown in @likely { shown.is_exact(table, tables, rows_to_list, versions) })
+    and (every shown in @nearly_likely { shown.is_exact(table, tables, rows_to_list, versions) })
+    and (every shown in @nearly_fitting { shown.is_exact(table, tables, rows_to_list, versions) })
+    and every list in @fitting {
+      every shown in list { shown.is_exact(table, tables, rows_to_list, versions) }
+    }
+}
+
+fn SortedReferences.add(edit self, take shown: ShownReference) {
+  claim if (old self).are_in_place() { @are_in_place() }
+
+  match (shown.is_likely, shown.holds()) {
+    (true, true) => @likely.push(shown)
+    (true, false) => @nearly_likely.push(shown)
+    (false, true) => @fitting[shown.reference.column].push(shown)
+    (false, false) => @nearly_fitting.push(shown)
+  }
+}
+
 pub fn of_table(
   db: Database,
   tables: Fingerprints,
@@ -46,7 +93,8 @@ pub fn of_table(
   progress: Progress,
   rows_to_list: Size,
   edit finder: Finder,
-) -> List<ShownReference> {
+) -> SortedReferences {
+  claim if succeeds { result.are_in_place() }
   claim every versions: Versions {
     if succeeds and versions.get(progress.fingerprint) == table {
       finder.stays_right(old finder, versions)
@@ -55,11 +103,11 @@ pub fn of_table(
 
   claim every versions: Versions {
     if succeeds and can_trust(progress, old finder, table, tables, versions) {
-      every shown in result { shown.is_exact(table, tables, rows_to_list, versions) }
+      result.are_exact(table, tables, rows_to_list, versions)
     }
   }
 
-  var found = List<ShownReference>()
+  var sorted = SortedReferences { fitting: table.columns.map(_ => List<ShownReference>()) }
   for name in progress.links.keys().sorted() {
     invariant every versions: Versions {
       if versions.get(progress.fingerprint) == table { finder.stays_right(old finder, versions) }
@@ -68,6 +116,7 @@ pub fn of_table(
     saved = progress.links[name].references
     if saved.is_empty() { continue }
     file = db.open_unchanged(TableName(name), tables)
+    targets = targets_in(file, name)
     for reference in saved {
       invariant every versions: Versions {
         if versions.get(progress.fingerprint) == table { finder.stays_right(old finder, versions) }
@@ -79,15 +128,15 @@ pub fn of_table(
         []
       }
 
-      found.push(describe(table, name, file, reference, rows, rows_to_list))
+      sorted.add(show(table, reference, targets[reference.target_column], rows, rows_to_list))
     }
   }
 
-  found
+  sorted
 }
 
 // The saved references are exact for today's tables, and so is what the Finder remembers.
-spec fn can_trust(
+pub spec fn can_trust(
   progress: Progress,
   finder: Finder,
   table: Table,
@@ -104,39 +153,27 @@ spec fn can_trust(
     }
 }
 
-// `file` has the table named `target_name`.
-fn describe(
+// One for each of the table's columns.
+fn targets_in(file: TableFile, table_name: Str) -> List<Frozen<ShownTarget>> {
+  summaries = file.summaries()
+  List.filled_by(summaries.size, at => {
+    ColumnSummary { name, value_count, .. } = summaries[at]
+    facts = TargetFacts { table_name, column_name: name, value_count }
+    Frozen.of(ShownTarget { facts, repeat_count: references.repeat_count(file, at) })
+  })
+}
+
+fn show(
   table: Table,
-  target_name: Str,
-  file: TableFile,
   reference: Reference,
+  target: Frozen<ShownTarget>,
   offending_rows: [Int],
   rows_to_list: Size,
 ) -> ShownReference {
-  claim every tables: Fingerprints {
-    every versions: Versions {
-      if tables.get(target_name) == file.fingerprint
-          and file.is_in(versions)
-          and reference.is_exact(table, versions[file.fingerprint])
-          and column_matching.are_the_offenders(offending_rows, table, file, reference, versions) {
-        result.is_exact(table, tables, rows_to_list, versions)
-      }
-    }
-  }
-
-  summary = file.summary(reference.target_column)
-  target = TargetFacts {
-    table_name: target_name,
-    column_name: summary.name,
-    value_count: summary.value_count,
-  }
-
-  is_likely = likelihood.is_likely(table.columns[reference.column], offending_rows, target)
   ShownReference {
     reference,
     target,
-    target_repeats: references.repeat_count(file, reference.target_column),
     listed_rows: offending_rows.first_items(rows_to_list),
-    is_likely,
+    is_likely: likelihood.is_likely(table.columns[reference.column], offending_rows, target.facts),
   }
 }
