@@ -163,9 +163,7 @@ fn Finder.number(edit self, column: Column) -> List<Size> {
   }
 
   var numbers = List<Size>()
-  for at, value in column.values {
-    invariant (old @values.keys()).is_prefix_of(@values.keys()), numbers.size == at
-
+  for value in column.values {
     if @values.position(value) is some(known) {
       numbers.push(known)
     } else {

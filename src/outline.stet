@@ -119,8 +119,6 @@ fn near_misses(progress: Progress) -> List<Entry> {
     if progress.search.is_right(table, progress.settings.tolerance) {
       every entry in result { entry is :near_miss(finding) and finding.is_exact(table) }
     }
-  } by {
-    search.right_findings_hold(progress.search, table, progress.settings.tolerance)
   }
 
   progress.findings_where(finding => finding.is_near_miss()).map(each => Entry.near_miss(each))
