@@ -3,7 +3,6 @@
 import ./column_matching { Finder }
 import ./database { Database, TableName }
 import ./mending
-import ./offenders
 import ./optional_keys
 import ./outline { Entry, Section }
 import ./progress { Fingerprints }
@@ -102,6 +101,7 @@ fn of_table(db: Database, name: TableName, tables: Fingerprints, edit finder: Fi
     }
   }
 
+  // A draft lists no offending rows.
   outline.for_each_section(db, tables, table, found, 0, edit finder, (section, entries) => {
     prove every versions: Versions {
       if outline.are_the_keys(entries, table, found)
@@ -149,7 +149,7 @@ spec fn is_right_for_table(rule: ListedRule, name: Str, table: Table) -> Bool {
   }
 }
 
-// Each entry is for a rule that holds, and that has no spare column.
+// Each entry is for a rule that holds, and no key or dependency contains a smaller one.
 spec fn are_fit_to_draft(
   entries: [Entry],
   table: Table,

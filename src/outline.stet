@@ -14,12 +14,16 @@ import ./tables { Table }
 pub type Section = keys | dependencies | references | near_misses | chance
 
 pub type Entry =
-  | firm(Rule)                       // a key or a dependency that holds
-  | doubtful(Rule, near_miss: Rule)  // one that holds, but only adds columns to that near miss
+  // A key or a dependency that holds.
+  | firm(Rule)
+  // One that holds, but perhaps by chance, since it only adds columns to that near miss.
+  | doubtful(Rule, near_miss: Rule)
+  // One that would hold without a few rows.
+  | near_miss(Finding)
   | optional_key(column: Int)
-  | near_miss(Finding)  // a key or a dependency that nearly holds
   | reference(ShownReference)
-  | chance_fits(column: Int, List<ShownReference>)  // its references that hold, but aren't likely
+  // All of a column's references that hold, but aren't likely.
+  | chance_fits(column: Int, List<ShownReference>)
 
 // The sections come in order, and may be empty. The keys and dependencies are passed on before any
 // other table is read, so that a report has them even if that fails.
@@ -218,7 +222,9 @@ pub spec fn are_the_dependencies(entries: [Entry], table: Table, progress: Progr
 }
 
 pub spec fn are_holding_references(entries: [Entry]) -> Bool {
-  every entry in entries { entry is :reference(shown) and shown.holds() }
+  every entry in entries {
+    entry is :reference(shown) and shown.reference.offender_count == 0
+  }
 }
 
 pub spec fn all_chance_fits_hold(entries: [Entry]) -> Bool {

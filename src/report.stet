@@ -111,7 +111,7 @@ fn print_findings(
     progress,
     rows_to_list,
     edit finder,
-    (section, entries) => { print_section(section, entries, table, rows_to_list) },
+    (section, entries) => print_section(section, entries, table, rows_to_list),
   )
 }
 

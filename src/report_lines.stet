@@ -18,6 +18,9 @@ pub fn of_entry(table: Table, entry: Entry, rows_to_list: Size) -> List<Text> {
     table.columns.get(at) is some(column) and result == [optional_key_line(column)]
   }
 
+  claim before near_miss_lines(of, finding, _) { of == table and entry == :near_miss(finding) }
+  claim before reference_lines(of, shown) { of == table and entry == :reference(shown) }
+
   match entry {
     :firm(rule) => [holding_line(table, rule)]
     :doubtful(rule, near_miss) => {

@@ -48,16 +48,18 @@ pub data SortedReferences {
   nearly_fitting: List<ShownReference> = [],
 }
 
-// Just the near misses are in the lists for those, and each column's list has only its own.
+// The references that hold are apart from the near misses, and each column's list has only its own.
 pub spec fn SortedReferences.are_in_place(self) -> Bool {
-  (every shown in @likely { shown.holds() })
-    and (every shown in @nearly_likely { not shown.holds() })
-    and (every shown in @nearly_fitting { not shown.holds() })
+  (every shown in @likely { shown.reference.offender_count == 0 })
+    and (every shown in @nearly_likely { shown.reference.offender_count > 0 })
+    and (every shown in @nearly_fitting { shown.reference.offender_count > 0 })
     and every column, list in @fitting { all_hold_from(list, column) }
 }
 
 pub spec fn all_hold_from(list: [ShownReference], column: Int) -> Bool {
-  every shown in list { shown.holds() and shown.reference.column == column }
+  every shown in list {
+    shown.reference.offender_count == 0 and shown.reference.column == column
+  }
 }
 
 pub spec fn SortedReferences.are_exact(
