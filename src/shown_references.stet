@@ -118,8 +118,13 @@ pub fn of_table(
     saved = progress.links[name].references
     if saved.is_empty() { continue }
     file = db.open_unchanged(TableName(name), tables)
-    targets = targets_in(file, name)
+    var targets = Map<Int, Frozen<ShownTarget>>()
     for reference in saved {
+      invariant every column, known in targets {
+        known.facts.table_name == name
+          and file.summaries().get(column)?.name == known.facts.column_name
+      }
+
       invariant every versions: Versions {
         if versions.get(progress.fingerprint) == table { finder.stays_right(old finder, versions) }
       }
@@ -130,7 +135,9 @@ pub fn of_table(
         []
       }
 
-      sorted.add(show(table, reference, targets[reference.target_column], rows, rows_to_list))
+      at = reference.target_column
+      target = targets.get_or_insert_by(at, () => Frozen.of(target_in(file, name, at)))
+      sorted.add(show(table, reference, target, rows, rows_to_list))
     }
   }
 
@@ -155,14 +162,10 @@ pub spec fn can_trust(
     }
 }
 
-// One for each of the table's columns.
-fn targets_in(file: TableFile, table_name: Str) -> List<Frozen<ShownTarget>> {
-  summaries = file.summaries()
-  List.filled_by(summaries.size, at => {
-    ColumnSummary { name, value_count, .. } = summaries[at]
-    facts = TargetFacts { table_name, column_name: name, value_count }
-    Frozen.of(ShownTarget { facts, repeat_count: references.repeat_count(file, at) })
-  })
+fn target_in(file: TableFile, table_name: Str, column: Int) -> ShownTarget {
+  ColumnSummary { name, value_count, .. } = file.summary(column)
+  facts = TargetFacts { table_name, column_name: name, value_count }
+  ShownTarget { facts, repeat_count: references.repeat_count(file, column) }
 }
 
 fn show(
