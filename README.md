@@ -1,8 +1,10 @@
 # keyscan
 
-Finds the rules of an undocumented database: its keys, the columns that determine others, and likely references between tables. It also lists near misses, with the rows that break them, and drafts a list of rules that you can check against the next dump.
+keyscan is for someone who has been handed a database with no documentation. From a CSV dump of each table, it finds the keys, the columns that determine others, and the likely references between tables. It also lists near misses, with the rows that break them, and drafts a list of rules that you can check against the next dump.
 
-Import a CSV dump of each table into a folder, profile the folder, and read the report. `stet build` writes the program to tmp/main.
+## A first report
+
+Build the program, import each table into a folder, profile that folder, and read the report. These commands use the two dumps in example/:
 
     stet build && cp tmp/main tmp/keyscan
     tmp/keyscan import tmp/shop customers example/customers.csv
@@ -24,27 +26,51 @@ The report ends with:
       Values that fit another column, perhaps by chance
         line fits customers(id)
 
+## What it reports
+
+- A **key** tells all the rows apart, and a **dependency** says that some columns determine another. Neither is listed if some of its columns would do. Nor is a key that contains an optional key, or a dependency on a key.
+- An **optional key** is a single column where at least two rows have a value, no two of those values are equal, and at least two rows have none. The tolerance plays no part in that. It's listed under "Keys", before any that are "perhaps by chance", as `(vat_no) is unique where present, with a value in 1,200 rows`.
+- A **reference** goes from a column to one that has all its values, and whose own values are all different, or are within the tolerance of that. Rows with no value are left out.
+- A **near miss** would hold without a few rows. The tolerance is a share of the rows that test the rule, rounded down: all rows for a key, those that repeat an earlier row's left side for a dependency, and those with a value for a reference. So raise it for tables of under 100 rows. A near miss isn't listed if some of its columns already make one.
+
+These are facts about today's rows. Whether the old application meant them is for you to judge, and "perhaps by chance" marks the doubtful ones. A reference counts as likely if its values suggest it, or if its column is named after its target, as `customer_id`, `customer.id` and `customer/id` are after `customers`. NOTES.md has the exact rules.
+
 ## Commands
+
+DB is the database's folder.
 
 | Command | What it does |
 |-|-|
-| `import DB TABLE [FILE]` | Stores a UTF-8 CSV file with a header row, or standard input, in place of any table of that name. An empty cell is a missing value, and `""` is an empty text. `--separator` is `comma`, `semicolon`, `tab` or `pipe`. |
-| `profile DB` | Searches combinations of up to `--max-columns` (3), with a `--tolerance` of 1%. It saves its progress as often as `--save-every` says (1s), so you can kill it and run it again. |
-| `report DB` | Prints what has been found, even while a profile runs. It lists up to `--rows` (10) offending rows for each near miss, or `--all-rows`. |
-| `rules DB` | Drafts a list of rules from a finished profile. |
-| `check DB [FILE]` | Checks a list of rules, from FILE or standard input, against today's tables. It lists up to `--rows` (10) offending rows for each rule, or `--all-rows`. |
-| `tables DB`, `export DB TABLE`, `drop DB TABLE` | List the tables and their columns, print one as CSV, or remove one. |
+| `import DB TABLE [FILE]` | It stores a UTF-8 CSV file with a header row, or standard input, in place of any table of that name. An empty cell is a missing value. `--separator` is `comma` (the default), `semicolon`, `tab` or `pipe`. |
+| `profile DB` | It searches combinations of up to `--max-columns` (3), with a `--tolerance` of 1%. It saves its progress as often as `--save-every` says (1s), so you can kill it and run it again. |
+| `report DB` | It prints what has been found, even while a profile runs. It lists up to `--rows` (10) offending rows for each near miss, or `--all-rows`. |
+| `rules DB` | It drafts a list of rules from a finished profile. |
+| `check DB [FILE]` | It checks a list of rules, from FILE or standard input, against today's tables. It lists up to `--rows` (10) offending rows for each rule, or `--all-rows`. |
+| `tables DB`, `export DB TABLE`, `drop DB TABLE` | They list the tables and their columns, print one as CSV, or remove one. |
 
 The exit code is 1 for a failure, 2 for a wrong command line, 3 for `report` or `rules` if the profile is unfinished, and 4 for a check that finds a broken rule. If standard output can't be written, it's 101, or 1 for `export` and 3 for an unfinished report.
 
 ## A list of rules
 
-`rules` prints the report's keys, optional keys, dependent columns and likely references as plain lines, and its near misses behind `# `. It leaves out whatever is "perhaps by chance". Edit that draft, and check it against each new dump:
+`rules` prints the report's keys, optional keys, dependent columns and likely references as plain lines, and its near misses behind `# `. It leaves out whatever is "perhaps by chance". Edit that draft, and check it against each new dump. These commands keep what was drafted for order_lines, and add two rules:
 
-    tmp/keyscan rules tmp/shop > tmp/rules.txt
+    tmp/keyscan rules tmp/shop | grep order_lines > tmp/rules.txt
+    echo 'customers: (id, email) is a key' >> tmp/rules.txt
+    echo 'order_lines: customer_id refers to customers(id)' >> tmp/rules.txt
     tmp/keyscan check tmp/shop tmp/rules.txt
 
-Each line has one of these forms:
+The check prints each rule after a verdict, and then a total:
+
+    [holds] order_lines: (order, line) is a key
+    [holds] order_lines: (order) determines customer_id
+    [spare column email] customers: (id, email) is a key
+    [broken in 1 row] order_lines: customer_id refers to customers(id)
+      row 7 has no match for customer_id=9: order=104, line=1, customer_id=9
+    4 rules checked, 1 broken
+
+A spare column is the last one that a key of several could do without, and doesn't count as broken. `check` needs no profile, ignores findings and tolerance, and changes no file.
+
+Each line of a list has one of these forms:
 
     lines: (order, line) is a key
     customers: (vat_no) is unique where present
@@ -56,17 +82,7 @@ Each line has one of these forms:
 - **Unique where present** is a key among just the rows that have a value in all its columns.
 - A **reference** pairs its columns in order, and leaves out rows where any of them is missing. Every other row must match one row of the target in all of them. The target needn't be unique, and may be the same table.
 
-`check` needs no profile, ignores findings and tolerance, and changes no file. It prints each rule after a verdict, and then a total:
-
-    [holds] order_lines: (order, line) is a key
-    [spare column email] customers: (id, email) is a key
-    [broken in 1 row] order_lines: customer_id refers to customers(id)
-      row 7 has no match for customer_id=9: order=104, line=1, customer_id=9
-    3 rules checked, 1 broken
-
-A spare column is the last one that a key of several could do without, and doesn't count as broken. A list is refused whole, at its first wrong line, if that has none of these forms, names an unknown table or column, repeats a column in brackets, has a column determine itself, or pairs unequal numbers of columns. A list with no rules is refused too, even an empty draft, so `keyscan rules DB | keyscan check DB` fails if the profile is unfinished.
-
-A check holds one table in memory, and the columns that a rule refers to, so it's quickest if each table's rules are together. On ten million rows of 6 columns, a rule took 1 to 5 s, in up to 2.2 GB.
+A list is refused whole, at its first wrong line, if that has none of these forms, names an unknown table or column, repeats a column in brackets, has a column determine itself, or pairs unequal numbers of columns. A list with no rules is refused too, so piping `rules` into `check` fails if the profile is unfinished.
 
 ## The database's folder
 
@@ -78,61 +94,54 @@ A folder with no mark is taken for such an older database if its tables/ has a s
 
 The folder is trusted, so forged findings would be believed. **If you get a database from someone else, remove its findings/ and profile again:**
 
-    rm -r DB/findings
-    keyscan profile DB
+    rm -r tmp/shop/findings
+    tmp/keyscan profile tmp/shop --tolerance 20
 
-## What it reports
+## Times and limits
 
-- A **key** tells all the rows apart, and a **dependency** is columns that determine another. Neither is listed if some of its columns would do. Nor is a key that contains an optional key, or a dependency on a key.
-- An **optional key** is a single column where at least two rows have a value, no two of those values are equal, and at least two rows have none. It's listed under "Keys", before any that are "perhaps by chance", as `(vat_no) is unique where present, with a value in 1,200 rows`. The tolerance plays no part. It's worked out from the table itself, so a database that an earlier version profiled needs no new profile.
-- A **reference** goes from a column to one that has all its values, and whose own values are all different, or are within the tolerance of that.
-- A **near miss** would hold without a few rows. The tolerance is a share of the rows that test the rule, rounded down: all rows for a key, those that repeat an earlier row's left side for a dependency, and those with a value for a reference. So raise it for tables of under 100 rows. A near miss isn't listed if some of its columns already make one.
+**Dumps**
+- `NULL`, `\N` and `""` aren't missing values, but texts like any other. If your dump uses them for missing values, optional keys and references can be missed, with no warning.
+- A forgotten `--separator` isn't noticed, and gives a table of one column.
+- A table has at most 4,294,967,294 rows.
 
-These are facts about today's rows. Whether the old application meant them is for you to judge, and "perhaps by chance" marks the doubtful ones.
+**Profiles**
+- A killed profile must be run again with the same `--tolerance`, since a new one starts each table again. Until a profile has finished, tables may differ in tolerance, even if `report` and `rules` exit with 0. The report gives each table's tolerance under its name.
+- **If findings/ is a link to tables/, a profile overwrites the tables.**
 
-One sign of a likely reference is a column that's named after its target, as `customer_id`, `customer.id` and `customer/id` are after `customers`. That guess can miss a name (`customer_id` and `public.customers`) or take a wrong one (`stat_id` and `states`).
+**Guesses**
+- A true key or dependency may be "perhaps by chance", and so not be drafted. That happens to `(order, line)` if only one order in 200 has a second line.
+- Unrelated counters with the same name, other than `id`, can give false likely references. So can a table of one row.
+- The guess from names can miss one (`customer_id` and `public.customers`) or take a wrong one (`stat_id` and `states`).
 
-A profile holds one table in memory, and the unique columns of the others. A million rows of 20 mostly random columns took 5 s to import, and 50 s and 450 MB to profile. Ten million rows of 4 columns took 12 s and 6 s, in 1.5 GB.
-
-`report` and `rules` hold one table in memory, and the different values of any columns that more than three near misses refer to.
+**Time and memory**
+- A profile holds one table in memory, and the unique columns of the others. A million rows of 20 mostly random columns took 5 s to import, and 50 s and 450 MB to profile. Ten million rows of 4 columns took 12 s and 6 s, in 1.5 GB.
+- Hundreds of empty columns, or many sparse ones, make a profile slow. Adding 900 empty columns to a table of 1,000 rows took it from 2 s to 137 s. A table of 300,000 rows took 250 s when each of its 40 columns had a value in 2% of them.
+- `report` and `rules` hold one table in memory, and the different values of any columns that more than three near misses refer to.
+- A check holds one table in memory, and the columns that a rule refers to, so it's quickest if each table's rules are together. On ten million rows of 6 columns, a rule took 1 to 5 s, in up to 2.2 GB.
 
 ## How sure it is
 
-The proofs cover what's found and counted. **Reading your CSV and your list, and wording and printing the answers, are only tested.** So where a point below says that something is listed or drafted, it's proved that the right thing was chosen, but not that its line reaches you with the right names and numbers. The claims about a whole run are at the top of src/main.stet.
+The proofs cover what's found, counted and chosen to be shown. They take for granted that a fingerprint (a SHA-256 of a table's contents) stands for just one table, and that saved findings were right when they were saved, which forged ones needn't be. Those about a draft also take for granted that a table's columns have different names, which an import checks.
 
-**Proved.**
-- An import names each column exactly as the CSV library read it from the header.
-- A column in memory keeps the name and the cells that it was given. It has a number in place of each value, and a rule holds of those numbers just if it holds of the cells.
-- A search finds just the keys, dependencies, references and near misses that are described above, as far as it has got. So samples and earlier findings lose no rule, wherever it stops.
-- The optional keys that are found are just those that are described above, in the table's order. Whenever a report lists a table's keys, it includes them all. It lists none for a table that has no usable findings.
-- The rows that are found for a near key or dependency each break it together with a row that stays. It holds without them, and wouldn't without fewer.
-- Saved findings are only used if their table still has the same fingerprint (a SHA-256 of its contents), and references only if their target does too. Findings that name another table aren't used. Those that pass these checks decode as they were encoded.
-- A report that doesn't fail counts as finished just if every table that it found has up-to-date findings, with nothing left to search. Otherwise it exits with 3.
-- A profile that succeeds has saved a finished search for every table that it found, with the settings that it was given.
-- Nothing is saved or removed until a check has said that the folder is a database or, for an import, that its tables/ and findings/ are empty. Those checks themselves are only tested.
+**These things are proved.**
+- Whenever a profile saves, its findings are just what checking every row would give, as far as it has got, so samples and shortcuts lose no rule. A profile that succeeds has finished every table that it found, with the settings that it was given.
+- Findings aren't used if their table, or a reference's target, has a new fingerprint, or if they name another table.
+- Each key, optional key, dependency and reference that's reported or drafted as holding does hold in every row. No ordinary key among them contains a smaller key or an optional one, and no reported dependency has a spare column.
+- The keys that a report lists include every optional key. Once the search is finished, its keys and dependencies leave out none of up to `--max-columns` that "What it reports" describes.
+- A near miss's count is exact, and so are the offending rows that are found for it.
+- A report that doesn't fail exits with 3 just if some table that it found has no finished, up-to-date findings.
+- `check` counts exactly the rows that break each rule, as it read that rule. If it doesn't fail, it judges every rule that it read, and at least one, and exits with 4 just if one is broken.
+- Nothing is saved or removed until the folder has passed a test that it's a database or, for an import, that its tables/ and findings/ are empty.
 
-**Proved, if the files can be trusted.** These take for granted that a fingerprint stands for just one table, and that saved findings were right when they were saved. By the first point, a profile saves no others, but a forged file with a valid checksum would be believed.
-- Whenever a profile saves, its findings are right for the tables that it read.
-- Each key or dependency that's listed holds in every row, and has no spare column. No key that's listed or drafted contains a smaller key, ordinary or optional. Once the search is finished, the report leaves out no other key, and no dependency, of up to `--max-columns`.
-- A column is only listed as an optional key if it is one.
-- A reference is only listed under "Likely references" if every row that has a value has a match in the target.
-- A near miss's count is exact, and the report finds that many rows for it. For a reference, they're just the rows whose value no row of the target has, whether the target was read again or remembered.
-- `check` counts exactly the rows that break each rule, as it read that rule. If it doesn't fail, it judges at least one rule and every rule that it read, and exits with 4 just if one is broken. None of this depends on findings.
-- No row breaks a rule that `rules` drafts as holding. The points about a draft also take for granted that a table's columns have different names, which an import checks.
+**These are checked on every call.** A profile checks a key or dependency again on every row before it records it as holding, and `rules` reads each plain line back before it prints it. If either disagreed, the program would stop. Each column that's read is checked against its checksum and its file's header.
 
-**Checked on every call.**
-- Before a profile records a key or dependency as holding, separate code, which is proved too, checks it again on every row. If the two ever disagreed, the program would stop.
-- Before `rules` prints a rule that holds, it reads the line back as `check` would. If that ever gave another rule, the program would stop.
-- Each column that's read from a table's file is checked against its checksum and the file's header, and for values that are out of order or out of range.
+**The rest is only tested.**
+- Tests cover reading the options, your CSV and your list, storing a table and reading it back, giving a changed table a new fingerprint, finding every table, and telling a database from a folder of yours.
+- They cover wording, ordering and printing the answers, the spare columns that `check` names, that a report skips no section, reference or near miss, and that a draft has just the report's rules, or none if the profile is unfinished. Whole reports and checks are compared with slow models that compare the cells as text.
+- They cover the guesses at which references are likely, and which rules are "perhaps by chance".
+- They check that commands end and don't crash, that files are replaced whole, and that a resumed profile keeps its work, under simulated kills, power cuts, failing disks and commands that run at once.
+- Scripts kill a real profile of a million rows, and check that repeated rows and gaps in the ids don't slow the program much.
 
-**Only tested.**
-- That the command line's options reach the commands, and that each `--separator` splits at its own character and no other.
-- That a CSV file's cells reach the columns, that a table reads back as it was stored, column names included, and that a changed table gets a new fingerprint.
-- That every table in the folder is found.
-- That a database is told from a folder of yours, that the files which were there before it stay as they were, and that a first import can be run again after a kill.
-- The report's text: that each line names the right columns, that a near miss says "except", an optional key's count of rows and its place among the keys, that no section is skipped, and that every saved reference and near miss is shown once, under the right heading. Whole reports are compared with a profiler that tries everything.
-- How a list is read or refused, and a check's text: the word and count in each verdict, the order, totals, spare columns and listed rows. Whole outputs are compared with a checker that compares the cells as text.
-- That a draft has just the report's firm rules, optional keys and near misses, in its order, that each near miss is behind `# `, and that nothing is drafted from an unfinished profile.
-- That commands end and don't crash, that files are replaced whole, and that a resumed profile keeps its work and prints its lines in the same order. The tests simulate kills, power cuts, failing disks and commands that run at once, and kill a real profile of a million rows.
-- That a few repeated rows don't make a profile much slower, nor gaps in the ids a report or a draft.
-- Which references count as likely, and which rules as "perhaps by chance". Those are guesses.
+## Working on the code
+
+src/main.stet has the command line, and the claims about a whole run. From there, profiler.stet, report.stet, drafts.stet and checker.stet carry out `profile`, `report`, `rules` and `check`. outline.stet decides what both the report and the draft show. The tests of whole commands are in src/end_to_end/, and the scripts are in test/. A change has to pass `stet prove --thorough` and `stet test --thorough --scripts`.
