@@ -187,7 +187,7 @@ spec fn has_rule(entries: [Entry], rule: Rule) -> Bool {
 // Each entry is an optional key or a smallest key, and no smallest key that's due is left out.
 pub spec fn are_the_keys(entries: [Entry], table: Table, progress: Progress) -> Bool {
   opaque
-  all_are_keys = every entry in entries {
+  has_no_others = every entry in entries {
     if entry is :optional_key(at) {
       is_optional_key_at(table, at)
     } else {
@@ -195,7 +195,7 @@ pub spec fn are_the_keys(entries: [Entry], table: Table, progress: Progress) -> 
     }
   }
 
-  all_are_keys and every rule: Rule {
+  has_no_others and every rule: Rule {
     if is_smallest_key(table, rule) and is_due(rule, table, progress) { has_rule(entries, rule) }
   }
 }
@@ -210,11 +210,11 @@ pub spec fn has_every_optional_key(entries: [Entry], table: Table) -> Bool {
 // Each entry is a smallest dependency, and none that's due is left out.
 pub spec fn are_the_dependencies(entries: [Entry], table: Table, progress: Progress) -> Bool {
   opaque
-  all_are_dependencies = every entry in entries {
+  has_no_others = every entry in entries {
     entry.holding_rule() is some(rule) and is_smallest_dependency(table, rule)
   }
 
-  all_are_dependencies and every rule: Rule {
+  has_no_others and every rule: Rule {
     if is_smallest_dependency(table, rule) and is_due(rule, table, progress) {
       has_rule(entries, rule)
     }
